@@ -1,0 +1,35 @@
+// Courses and cards that the library's tests share.
+import ./course { Course }
+
+// Par 72, rated 72.0 at the standard slope, so a round's differential is its score less 72.
+pub fn flat() -> Course {
+  Course {
+    name: "Flat",
+    rating: 72.0,
+    slope: 113,
+    pars: List.filled(18, 4),
+    stroke_indexes: [1, 2, 3, 4, 5, 6, 7, 8, 9, 10, 11, 12, 13, 14, 15, 16, 17, 18],
+  }
+}
+
+// Par 72.
+pub fn heath() -> Course {
+  Course {
+    name: "Heath",
+    rating: 71.3,
+    slope: 128,
+    pars: [4, 4, 3, 5, 4, 4, 3, 4, 5, 4, 3, 4, 5, 4, 4, 3, 5, 4],
+    stroke_indexes: [7, 3, 15, 11, 1, 9, 17, 5, 13, 8, 16, 2, 12, 6, 10, 18, 14, 4],
+  }
+}
+
+// Nine holes, par 34.
+pub fn meadow() -> Course {
+  Course {
+    name: "Meadow",
+    rating: 33.1,
+    slope: 108,
+    pars: [4, 3, 4, 5, 3, 4, 4, 3, 4],
+    stroke_indexes: [5, 17, 1, 9, 13, 3, 7, 15, 11],
+  }
+}
