@@ -1,4 +1,6 @@
 // Courses and cards that the library's tests share.
+import time { Date }
+import ./card { Card, Score, Strokes }
 import ./course { Course }
 
 // Par 72, rated 72.0 at the standard slope, so a round's differential is its score less 72.
@@ -32,4 +34,16 @@ pub fn meadow() -> Course {
     pars: [4, 3, 4, 5, 3, 4, 4, 3, 4],
     stroke_indexes: [5, 17, 1, 9, 13, 3, 7, 15, 11],
   }
+}
+
+// Day 0 is the first of January 2026.
+pub fn date(day: Int) -> Date {
+  Date { year: 2026, month: 1, day: 1 }.plus_days(day) else panic("no such day")
+}
+
+// Makes a card that starts with these scores. The remaining holes weren't played.
+pub fn card_of(course: Course, day: Int, strokes: [Int]) -> Card {
+  var scores = strokes.map(count => Score.strokes(Strokes(count)))
+  scores.grow_to(course.holes(), :not_played)
+  Card { date: date(day), course: Frozen.of(course), scores }
 }

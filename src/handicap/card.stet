@@ -1,0 +1,80 @@
+// A scorecard, and what it's worth to a player who holds a given handicap.
+import time { Date }
+import ./course { Course }
+import ./formula { Formula }
+import ./tenths { Tenths, scaled }
+
+pub type Strokes = Int where 1 <= it <= 999
+pub type Score = strokes(Strokes) | picked_up | not_played
+
+pub data Card { date: Date, course: Frozen<Course>, scores: List<Score> }
+  where scores.size == course.pars.size, scores.any(score => score is not :not_played)
+
+// A card that has been scored.
+pub data Round {
+  card: Card,
+  // The handicap that it was judged by, or none if the player had none yet.
+  held: Tenths?,
+  holes_played: Int,
+  // The total after each hole has been capped.
+  adjusted_score: Int,
+  // How far that total is above the rating of the holes played, on a course of standard slope.
+  differential: Tenths,
+}
+
+// Returns the most that each hole can count for. That's never less than a hole in one.
+pub fn hole_caps(course: Course, held: Tenths?, formula: Formula) -> List<Int> {
+  claim result.size == course.pars.size
+  claim every cap in result { cap >= 1 }
+
+  playing_handicap = course.playing_handicap(held else formula.maximum, formula.standard_slope)
+  List.filled_by(course.pars.size, hole => {
+    max(course.pars[hole] + course.strokes_given(playing_handicap, hole) + formula.hole_cap, 1)
+  })
+}
+
+fn Score.capped(self, cap: Int) -> Int {
+  require cap >= 1
+
+  claim result <= cap
+  claim if self is :strokes(taken) { result <= taken and (result == taken or result == cap) }
+
+  match self {
+    :strokes(strokes) => min(strokes, cap)
+    :picked_up => cap
+    :not_played => 0
+  }
+}
+
+pub fn Card.score(self, held: Tenths?, formula: Formula) -> Round {
+  claim result.card == self and result.held == held
+  claim result.holes_played == @scores.count(score => score is not :not_played)
+  claim result.adjusted_score == range_list(0, @scores.size)
+    .sum(hole => @scores[hole].capped(hole_caps(@course, held, formula)[hole]))
+
+  caps = hole_caps(@course, held, formula)
+  var holes_played = 0, par_played = 0, adjusted_score = 0
+  for hole, score in @scores {
+    if score is :not_played { continue }
+    holes_played += 1
+    par_played += @course.pars[hole]
+    adjusted_score += score.capped(caps[hole])
+  }
+
+  Round {
+    card: self,
+    held,
+    holes_played,
+    adjusted_score,
+    differential: differential(@course, holes_played, adjusted_score - par_played, formula),
+  }
+}
+
+// The rating of some of a course's holes is their par, plus their even share of the gap between the
+// course's rating and its par. For all of its holes, that comes to the course's rating.
+pub fn differential(course: Course, holes_played: Int, over_par: Int, formula: Formula) -> Tenths {
+  // This is multiplied by the course's holes, so that nothing is rounded until the end.
+  over_rating =
+    Tenths(over_par) * course.holes() - (course.rating - Tenths(course.par())) * holes_played
+  scaled(over_rating, formula.standard_slope, course.slope * course.holes())
+}
