@@ -5,6 +5,27 @@ import ./tenths { Tenths }
 // These ranges are far wider than any real club needs. They keep the arithmetic from overflowing.
 pub type Handicap = Tenths where -200 <= it <= 200
 pub type HoleCap = Int where 0 <= it <= 999
+pub type Percent = Int where 0 <= it <= 100
+
+pub type Count = Int where it >= 1
+
+// With at least `results` recent results, the `best` are averaged, and `adjustment` is added.
+pub data Pick { results: Count, best: Count, adjustment: Handicap = 0.0 }
+  where best <= results, "a pick can't take more results than there are"
+
+const usual_picks: List<Pick> = [
+  Pick { results: 3, best: 1, adjustment: -2.0 },
+  Pick { results: 4, best: 1, adjustment: -1.0 },
+  Pick { results: 5, best: 1 },
+  Pick { results: 6, best: 2, adjustment: -1.0 },
+  Pick { results: 7, best: 2 },
+  Pick { results: 9, best: 3 },
+  Pick { results: 12, best: 4 },
+  Pick { results: 15, best: 5 },
+  Pick { results: 17, best: 6 },
+  Pick { results: 19, best: 7 },
+  Pick { results: 20, best: 8 },
+]
 
 pub data Formula {
   // The slope of a course of ordinary difficulty.
@@ -13,4 +34,18 @@ pub data Formula {
   hole_cap: HoleCap = 2,
   // The highest handicap. The holes of a player who has none yet are capped as if they held it.
   maximum: Handicap = 54.0,
+  // How many of a player's latest results are looked at.
+  recent: Count = 20,
+  picks: List<Pick> = usual_picks,
+  // The share of the average that's kept.
+  percent: Percent = 100,
+}
+  where not picks.is_empty(), "a formula needs at least one pick",
+    picks.all(pick => pick.results <= recent), "a pick can't need more results than `recent`",
+    every i in 1..picks.size { picks[i - 1].results < picks[i].results },
+    "picks have to be in rising order of their results"
+
+// Returns none if that's too few results for a handicap.
+pub fn Formula.pick_for(self, results: Int) -> read Pick? {
+  @picks.last_where(pick => pick.results <= results)
 }

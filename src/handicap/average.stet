@@ -1,0 +1,44 @@
+// Picks a player's best recent results, and averages them.
+import ./formula { Formula }
+import ./record { Result }
+import ./tenths { Tenths, is_rounded, scaled }
+
+// Both lists have the best result first.
+pub data Average {
+  counted: List<Result>,
+  others: List<Result>,
+  adjustment: Tenths,
+  // The handicap that the counted results give, before any limit.
+  value: Tenths,
+}
+
+// `recent` has the oldest result first. Returns none if there are too few.
+pub fn of_best(recent: [Result], formula: Formula) -> Average? {
+  claim (result is none) == formula.picks.all(pick => pick.results > recent.size)
+  claim if result is some(average) {
+    is_permutation(average.counted + average.others, recent) and every counted in average.counted {
+      every other in average.others { counted.value() <= other.value() }
+    }
+  }
+
+  claim if result is some(average) {
+    formula.pick_for(recent.size) is some(pick)
+      and average.counted.size == pick.best
+      and is_rounded(
+        average.value.units - pick.adjustment.units,
+        average.counted.sum(counted => counted.value()).units * formula.percent,
+        100 * pick.best,
+      )
+  }
+
+  pick = try formula.pick_for(recent.size)
+
+  // The sort is stable, so of two equal results, it's the newer that counts.
+  var counted = recent.reversed()
+  counted.sort_by(entry => entry.value())
+  others = counted.split_off(pick.best)
+
+  total = counted.sum(entry => entry.value())
+  value = scaled(total, formula.percent, 100 * pick.best) + pick.adjustment
+  Average { counted, others, adjustment: pick.adjustment, value }
+}
