@@ -47,3 +47,12 @@ pub fn card_of(course: Course, day: Int, strokes: [Int]) -> Card {
   scores.grow_to(course.holes(), :not_played)
   Card { date: date(day), course: Frozen.of(course), scores }
 }
+
+// Makes a card for the flat course, with `over_par` strokes spread evenly over the holes played.
+pub fn flat_card(day: Int, over_par: Int, holes: Size = 18) -> Card {
+  card_of(
+    flat(),
+    day,
+    List.filled_by(holes, hole => 4 + (over_par + holes - 1 - hole).floor_div(holes)),
+  )
+}
