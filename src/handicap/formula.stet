@@ -4,6 +4,7 @@ import ./tenths { Tenths }
 
 // These ranges are far wider than any real club needs. They keep the arithmetic from overflowing.
 pub type Handicap = Tenths where -200 <= it <= 200
+pub type Margin = Tenths where 0 <= it <= 200
 pub type HoleCap = Int where 0 <= it <= 999
 pub type Percent = Int where 0 <= it <= 100
 
@@ -27,6 +28,9 @@ const usual_picks: List<Pick> = [
   Pick { results: 20, best: 8 },
 ]
 
+// A result that beats the handicap by at least `margin` takes `cut` off every recent result.
+pub data Cut { margin: Margin, cut: Margin }
+
 pub data Formula {
   // The slope of a course of ordinary difficulty.
   standard_slope: Slope = 113,
@@ -39,6 +43,7 @@ pub data Formula {
   picks: List<Pick> = usual_picks,
   // The share of the average that's kept.
   percent: Percent = 100,
+  cuts: List<Cut> = [Cut { margin: 7.0, cut: 1.0 }, Cut { margin: 10.0, cut: 2.0 }],
 }
   where not picks.is_empty(), "a formula needs at least one pick",
     picks.all(pick => pick.results <= recent), "a pick can't need more results than `recent`",
@@ -48,4 +53,11 @@ pub data Formula {
 // Returns none if that's too few results for a handicap.
 pub fn Formula.pick_for(self, results: Int) -> read Pick? {
   @picks.last_where(pick => pick.results <= results)
+}
+
+// Returns the largest cut that a result qualifies for, or 0 if it isn't exceptional.
+pub fn Formula.cut_for(self, differential: Tenths, held: Tenths) -> Tenths {
+  claim result >= 0
+
+  @cuts.filter(rule => held - differential >= rule.margin).map(rule => rule.cut).max() else 0.0
 }

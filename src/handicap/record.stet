@@ -9,9 +9,13 @@ pub data Result {
   // The rounds that it came from, by their positions in the player's history.
   rounds: List<Size>,
   differential: Tenths,
+  // The cut that this result earned, if it was exceptional.
+  earned_cut: Tenths = 0.0,
+  // The total of the cuts that were earned while it was recent, including its own.
+  cuts: Tenths = 0.0,
 }
 
-pub fn Result.value(self) -> Tenths { @differential }
+pub fn Result.value(self) -> Tenths { @differential - @cuts }
 
 // Partial rounds that don't yet add up to 18 holes.
 pub data Waiting { rounds: List<Size> = [], holes: Int = 0, differential: Tenths = 0.0 }
@@ -55,13 +59,15 @@ pub type Record {
 
 pub fn Record.new() -> Record { Record {} }
 
-// Adds one day's rounds, in the order that they were played. Returns whether that made a new
-// result.
-pub fn Record.add_day(edit self, rounds: [Round], formula: Formula) -> Bool {
-  var has_new_result = false
+// Adds one day's rounds, in the order that they were played. A result is exceptional if it's far
+// enough below `cut_against`, and none is if that's none. Returns whether there's a new result.
+pub fn Record.add_day(edit self, rounds: [Round], cut_against: Tenths?, formula: Formula) -> Bool {
+  var has_new_result = false, cuts = Tenths(0)
   for round in rounds {
     if @waiting.join(@rounds_seen, round) is some(completed) {
-      @recent.push(completed)
+      earned_cut = cut_against.map(held => formula.cut_for(completed.differential, held)) else 0.0
+      @recent.push(Result { ..completed, earned_cut })
+      cuts += earned_cut
       has_new_result = true
     }
 
@@ -69,5 +75,9 @@ pub fn Record.add_day(edit self, rounds: [Round], formula: Formula) -> Bool {
   }
 
   if @recent.size > formula.recent { @recent.remove_range(0, @recent.size - formula.recent) }
+
+  // This waits for the end of the day, so that it covers the rounds after the exceptional one too.
+  for edit entry in @recent { entry.cuts += cuts }
+
   has_new_result
 }
