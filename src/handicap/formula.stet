@@ -6,6 +6,7 @@ import ./tenths { Tenths }
 pub type Handicap = Tenths where -200 <= it <= 200
 pub type Margin = Tenths where 0 <= it <= 200
 pub type HoleCap = Int where 0 <= it <= 999
+pub type Days = Int where 1 <= it <= 4_000_000  // More than the whole calendar.
 pub type Percent = Int where 0 <= it <= 100
 
 pub type Count = Int where it >= 1
@@ -44,6 +45,13 @@ pub data Formula {
   // The share of the average that's kept.
   percent: Percent = 100,
   cuts: List<Cut> = [Cut { margin: 7.0, cut: 1.0 }, Cut { margin: 10.0, cut: 2.0 }],
+  // The recent low is the lowest handicap that was held on this many mornings before a revision.
+  low_days: Days = 365,
+  // Of a rise that's more than `soft_cap` above the recent low, only `soft_percent` is kept.
+  soft_cap: Margin = 3.0,
+  soft_percent: Percent = 50,
+  // No handicap is more than this above the recent low, unless the committee sets it.
+  hard_cap: Margin = 5.0,
 }
   where not picks.is_empty(), "a formula needs at least one pick",
     picks.all(pick => pick.results <= recent), "a pick can't need more results than `recent`",
