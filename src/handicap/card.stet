@@ -3,12 +3,15 @@ import time { Date }
 import ./course { Course }
 import ./formula { Formula }
 import ./tenths { Tenths, scaled }
+import ./timeline { Day }
 
 pub type Strokes = Int where 1 <= it <= 999
 pub type Score = strokes(Strokes) | picked_up | not_played
 
 pub data Card { date: Date, course: Frozen<Course>, scores: List<Score> }
   where scores.size == course.pars.size, scores.any(score => score is not :not_played)
+
+pub fn Card.day(self) -> Day { @date.day_number() }
 
 // A card that has been scored.
 pub data Round {
