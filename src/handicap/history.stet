@@ -2,15 +2,17 @@
 import time { Date }
 import ./average
 import ./card { Card, Round }
+import ./committee { Overrides }
 import ./formula { Formula }
 import ./limits
 import ./record { Record }
 import ./tenths { Tenths }
-import ./timeline { Day, Limits, Revision, Timeline }
+import ./timeline { Basis, Day, Limits, Revision, Timeline }
 
 // All that had happened to a player by the morning of `today`.
 pub type History {
   pub readonly formula: Formula,
+  pub readonly overrides: Overrides,
   pub readonly today: Day,
   pub readonly timeline: Timeline,
   // In the order that they were played.
@@ -20,11 +22,20 @@ pub type History {
   claim every revision in @timeline.revisions { revision.day <= @today }
   // Every round was judged by the handicap that was held on the morning of its day.
   claim every round in @rounds {
-    round.card.day() < @today and round.held == @timeline.held_on(round.card.day())
+    round.card.day() < @today
+      and round == round.card.score(@timeline.held_on(round.card.day()), @formula)
   }
-  // No handicap is more than the cap above one that was held recently.
+  // While an override is in force, its handicap is the one that's held.
+  claim every each in @overrides.all {
+    every day: Day {
+      if day <= @today and each.covers(day) { @timeline.held_on(day) == each.handicap }
+    }
+  }
+  // At any other time, no handicap is more than the cap above one that was held recently.
   claim every day: Day {
-    if day <= @today and @timeline.held_on(day) is some(held) {
+    if day <= @today
+        and @overrides.all.all(each => not each.covers(day))
+        and @timeline.held_on(day) is some(held) {
       every earlier: Day {
         if day - @formula.low_days <= earlier < day and @timeline.held_on(earlier) is some(before) {
           held <= before + @formula.hard_cap
@@ -37,11 +48,18 @@ const before_the_calendar: Day = Date { year: 0, month: 1, day: 1 }.day_number()
 
 // Replays the cards that are dated before `morning`. They can be in any order, except that those of
 // one day are taken to have been played in the order given.
-pub fn replay(cards: [Card], formula: Formula, morning: Date) -> History {
-  claim result.formula == formula and result.today == morning.day_number()
+pub fn replay(cards: [Card], overrides: Overrides, formula: Formula, morning: Date) -> History {
+  claim result.formula == formula
+    and result.overrides == overrides
+    and result.today == morning.day_number()
+  claim is_permutation(
+    result.rounds.map(round => round.card),
+    cards.filter(card => card.day() < morning.day_number()),
+  )
 
   var history = History {
     formula,
+    overrides,
     today: before_the_calendar,
     timeline: Timeline.new(),
     rounds: [],
@@ -49,7 +67,10 @@ pub fn replay(cards: [Card], formula: Formula, morning: Date) -> History {
   }
 
   played = cards.filter(card => card.day() < morning.day_number()).sorted_by(card => card.day())
-  for days_cards in played.chunks_by(card => card.day()) {
+  days = played.chunks_by(card => card.day())
+  for at, days_cards in days {
+    invariant history.rounds.map(round => round.card) == days[..at].flat_map(run => run)
+
     history.wait_until(days_cards[0].day())
     history.play_day(days_cards)
   }
@@ -70,37 +91,72 @@ pub fn History.recent_low(self) -> Tenths? {
 fn History.wait_until(edit self, day: Day) {
   require day >= @today
 
+  claim @today == day
+  claim @formula == old @formula and @overrides == old @overrides and @rounds == old @rounds
+
+  while @today < day {
+    @skip_quiet_days(day)
+    if @today < day { @play_day([]) }
+  }
+}
+
+// Moves on toward `limit`, for as long as no override starts or ends.
+fn History.skip_quiet_days(edit self, limit: Day) {
+  require limit >= @today
+
   prove every later: Day {
     if later >= @today { @timeline.held_on(later) == @timeline.held_on(@today) }
   }
 
-  @today = day
+  @today = @overrides.unchanged_through(@today, limit)
 }
 
 // Scores today's cards, and moves on to tomorrow morning.
 fn History.play_day(edit self, cards: [Card]) {
   proved require every card in cards { card.day() == @today }
 
+  claim @today == old @today + 1
+  claim @formula == old @formula and @overrides == old @overrides
+  claim @rounds.map(round => round.card) == (old @rounds).map(round => round.card) + cards
+
   held = @handicap()
   rounds = cards.map(card => card.score(held, @formula))
-  has_new_result = @record.add_day(rounds, held, @formula)
-  revision = @tomorrows_revision(@record, has_new_result)
+  (record, revision) = @outcome_of(rounds)
 
   if revision is some(due) { @timeline.add(due) }
+  @record = record
   @rounds.extend(rounds)
   @today += 1
 }
 
-// Returns the revision that's due tomorrow morning, if today's play leaves this record.
-fn History.tomorrows_revision(self, record: Record, has_new_result: Bool) -> Revision? {
-  if not has_new_result { return none }
+// Returns the record that playing these rounds today would leave, and the revision that would then
+// be due tomorrow morning.
+fn History.outcome_of(self, rounds: [Round]) -> (Record, Revision?) {
+  // A handicap that the committee has fixed can't respond to a cut, so each good round would earn
+  // another.
+  cut_against = if @overrides.in_force(@today) is none { @handicap() } else { none }
 
-  best = try average.of_best(record.recent, @formula)
-  low = @recent_low()
-  limited = limits.apply(best.value, low, @formula)
-  Revision {
-    day: @today + 1,
-    handicap: limited.handicap,
-    basis: :results(best, Limits { low, brake: limited.brake }),
+  var record = copy @record
+  has_new_result = record.add_day(rounds, cut_against, @formula)
+  revision = @tomorrows_revision(record, has_new_result)
+  (record, revision)
+}
+
+fn History.tomorrows_revision(self, record: Record, has_new_result: Bool) -> Revision? {
+  day = @today + 1
+  if @overrides.in_force(day) is some(set) {
+    if set.first_day() < day { return none }
+    return Revision { day, handicap: set.handicap, basis: :committee(set.reason) }
   }
+
+  ending = @overrides.in_force(@today)
+  if not has_new_result and ending is none { return none }
+
+  best = average.of_best(record.recent, @formula)
+  proposed = try (best?.value else ending?.handicap)
+  low = @recent_low()
+  limited = limits.apply(proposed, low, @formula)
+  applied = Limits { low, brake: limited.brake }
+  basis: Basis = if best is some(found) { :results(found, applied) } else { :carried(applied) }
+  Revision { day, handicap: limited.handicap, basis }
 }

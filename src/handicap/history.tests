@@ -1,5 +1,6 @@
+import ./committee { Override }
 import ./formula { Pick }
-import ./samples { card_of, date, flat, flat_card }
+import ./samples { card_of, date, flat, flat_card, override_of }
 
 // The handicap is just the latest result, so only the brakes hold it back.
 const latest_only = Formula { recent: 1, picks: [Pick { results: 1, best: 1 }], cuts: [] }
@@ -10,18 +11,19 @@ fn History.handicaps(self) -> List<(Int, Tenths)> {
 }
 
 test "a player with no cards has no handicap" {
-  expect replay([], Formula {}, date(0)).handicap() is none
+  expect replay([], Overrides.new(), Formula {}, date(0)).handicap() is none
 }
 
 test "the first handicap comes on the morning after the third result" {
   cards = [flat_card(5, 16), flat_card(0, 20), flat_card(2, 18)]
-  expect replay(cards, Formula {}, date(5)).handicap() is none
-  expect replay(cards, Formula {}, date(6)).handicaps() == [(6, 14.0)]
+  expect replay(cards, Overrides.new(), Formula {}, date(5)).handicap() is none
+  expect replay(cards, Overrides.new(), Formula {}, date(6)).handicaps() == [(6, 14.0)]
 }
 
 test "both of a day's rounds are capped by that morning's handicap" {
   disaster = card_of(flat(), 1, [15] + List.filled(17, 4))
-  history = replay([flat_card(0, 20), flat_card(1, 0), disaster], latest_only, date(2))
+  history =
+    replay([flat_card(0, 20), flat_card(1, 0), disaster], Overrides.new(), latest_only, date(2))
   expect history.rounds.map(round => round.held) == [none, 20.0, 20.0]
   expect history.rounds[2].adjusted_score == 8 + 68  // Off scratch, the cap would be 6.
   expect history.handicaps() == [(1, 20.0), (2, 4.0)]
@@ -29,30 +31,76 @@ test "both of a day's rounds are capped by that morning's handicap" {
 
 test "an exceptional score is measured against that morning's handicap" {
   cards = [flat_card(0, 22), flat_card(0, 22), flat_card(0, 22), flat_card(1, 13)]
-  expect replay(cards, Formula {}, date(2)).handicaps() == [(1, 20.0), (2, 11.0)]  // 13 - 1 - 1
+
+  // 13 - 1 - 1
+  expect replay(cards, Overrides.new(), Formula {}, date(2)).handicaps() == [(1, 20.0), (2, 11.0)]
 }
 
 test "a partial round changes nothing until it's joined" {
   cards = [flat_card(0, 10), flat_card(1, 3, holes: 9), flat_card(8, 4, holes: 9)]
-  expect replay(cards, latest_only, date(9)).handicaps() == [(1, 10.0), (9, 7.0)]
+  expect replay(cards, Overrides.new(), latest_only, date(9)).handicaps() == [(1, 10.0), (9, 7.0)]
 }
 
 test "the low holds a handicap down for 365 days after it was last held" {
   // 10.0 is last held on the morning of day 1.
   cards = [flat_card(0, 10), flat_card(1, 30), flat_card(365, 30), flat_card(366, 30)]
-  expect replay(cards, latest_only, date(400)).handicaps()
+  expect replay(cards, Overrides.new(), latest_only, date(400)).handicaps()
     == [(1, 10.0), (2, 15.0), (366, 15.0), (367, 20.0)]
 }
 
 test "a handicap that was held through years away is still the low" {
   cards = [flat_card(0, 10), flat_card(5000, 30)]
-  expect replay(cards, latest_only, date(9000)).handicap() == 15.0
+  expect replay(cards, Overrides.new(), latest_only, date(9000)).handicap() == 15.0
 }
 
 test "the first and last days of the calendar can be played" {
   first = Date { year: 0, month: 1, day: 1 }
   last = Date { year: 9999, month: 12, day: 31 }
   cards = [Card { ..flat_card(0, 10), date: first }, Card { ..flat_card(0, 2), date: last }]
-  expect replay(cards, latest_only, first).handicap() is none
-  expect replay(cards, latest_only, last).handicap() == 10.0
+  expect replay(cards, Overrides.new(), latest_only, first).handicap() is none
+  expect replay(cards, Overrides.new(), latest_only, last).handicap() == 10.0
+}
+
+fn overrides_of(all: [Override]) -> Overrides {
+  var overrides = Overrides.new()
+  for each in all { overrides.add(each) }
+  overrides
+}
+
+test "an override passes the cap, and the cap returns when it ends" {
+  cards = [flat_card(0, 10), flat_card(12, 28)]
+  history = replay(cards, overrides_of([override_of(10, 20, 60.0)]), latest_only, date(30))
+  expect history.handicaps() == [(1, 10.0), (10, 60.0), (21, 15.0)]
+  expect history.rounds[1].held == 60.0
+}
+
+test "a handicap that the committee cut becomes the low" {
+  history =
+    replay([flat_card(0, 20)], overrides_of([override_of(10, 10, 8.0)]), latest_only, date(30))
+  expect history.handicaps() == [(1, 20.0), (10, 8.0), (11, 13.0)]
+}
+
+test "an override wins on the morning after a round, and one can follow another" {
+  overrides = overrides_of([override_of(6, none, 7.0), override_of(1, 5, 9.0)])
+  history = replay([flat_card(0, 20), flat_card(8, 2)], overrides, latest_only, date(9000))
+  expect history.handicaps() == [(1, 9.0), (6, 7.0)]
+}
+
+test "an override that hasn't started changes nothing" {
+  history =
+    replay([flat_card(0, 20)], overrides_of([override_of(10, 20, 8.0)]), latest_only, date(9))
+  expect history.handicaps() == [(1, 20.0)]
+}
+
+test "a starting handicap carries on until there are enough results" {
+  cards = [flat_card(3, 20), flat_card(4, 19), flat_card(5, 21)]
+  history = replay(cards, overrides_of([override_of(0, 0, 18.0)]), Formula {}, date(9))
+  expect history.handicaps() == [(0, 18.0), (1, 18.0), (6, 17.0)]
+  expect history.timeline.revisions[1].basis is :carried(_)
+}
+
+test "good rounds under a generous override don't pile up cuts" {
+  cards = List.filled_by(20, day => flat_card(day, 12))
+  history = replay(cards, overrides_of([override_of(0, 29, 28.0)]), Formula {}, date(30))
+  expect history.handicaps() == [(0, 28.0), (30, 12.0)]
 }

@@ -1,7 +1,9 @@
 // Courses and cards that the library's tests share.
 import time { Date }
 import ./card { Card, Score, Strokes }
+import ./committee { Override }
 import ./course { Course }
+import ./formula { Handicap }
 
 // Par 72, rated 72.0 at the standard slope, so a round's differential is its score less 72.
 pub fn flat() -> Course {
@@ -55,4 +57,8 @@ pub fn flat_card(day: Int, over_par: Int, holes: Size = 18) -> Card {
     day,
     List.filled_by(holes, hole => 4 + (over_par + holes - 1 - hole).floor_div(holes)),
   )
+}
+
+pub fn override_of(first: Int, last: Int?, handicap: Handicap) -> Override {
+  Override { from: date(first), until: last.map(day => date(day)), handicap }
 }

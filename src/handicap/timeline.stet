@@ -12,7 +12,11 @@ pub data Revision { day: Day, handicap: Tenths, basis: Basis }
 
 pub fn Revision.date(self) -> Date { Date.from_day_number(@day) }
 
-pub type Basis = results(Average, Limits)
+pub type Basis =
+  | results(Average, Limits)
+  | committee(reason: Text)
+  // An override has ended with too few results to replace it, so its handicap carries on.
+  | carried(Limits)
 
 // The recent low at a revision, and the last brake that lowered it.
 pub data Limits { low: Tenths?, brake: Brake? }
