@@ -25,6 +25,13 @@ pub data Round {
   differential: Tenths,
 }
 
+// All that a round adds to a player's record.
+pub data Worth { holes_played: Int, differential: Tenths }
+
+pub fn Round.worth(self) -> Worth {
+  Worth { holes_played: @holes_played, differential: @differential }
+}
+
 // Returns the most that each hole can count for. That's never less than a hole in one.
 pub fn hole_caps(course: Course, held: Tenths?, formula: Formula) -> List<Int> {
   claim result.size == course.pars.size

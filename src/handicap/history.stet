@@ -1,7 +1,7 @@
 // Replays one player's cards, a day at a time, into the handicaps that they held.
 import time { Date }
 import ./average
-import ./card { Card, Round }
+import ./card { Card, Round, Worth }
 import ./committee { Overrides }
 import ./formula { Formula }
 import ./limits
@@ -87,6 +87,12 @@ pub fn History.recent_low(self) -> Tenths? {
   @timeline.lowest(@today + 1 - @formula.low_days, @today)
 }
 
+// Returns the handicap that would be held tomorrow, if this were today's only round.
+internal fn History.handicap_after(self, round: Worth) -> Tenths? {
+  (_, revision) = @outcome_of([round])
+  revision?.handicap else @handicap()
+}
+
 // Moves on to the morning of `day`, with no golf played.
 fn History.wait_until(edit self, day: Day) {
   require day >= @today
@@ -121,7 +127,7 @@ fn History.play_day(edit self, cards: [Card]) {
 
   held = @handicap()
   rounds = cards.map(card => card.score(held, @formula))
-  (record, revision) = @outcome_of(rounds)
+  (record, revision) = @outcome_of(rounds.map(round => round.worth()))
 
   if revision is some(due) { @timeline.add(due) }
   @record = record
@@ -131,7 +137,7 @@ fn History.play_day(edit self, cards: [Card]) {
 
 // Returns the record that playing these rounds today would leave, and the revision that would then
 // be due tomorrow morning.
-fn History.outcome_of(self, rounds: [Round]) -> (Record, Revision?) {
+fn History.outcome_of(self, rounds: [Worth]) -> (Record, Revision?) {
   // A handicap that the committee has fixed can't respond to a cut, so each good round would earn
   // another.
   cut_against = if @overrides.in_force(@today) is none { @handicap() } else { none }

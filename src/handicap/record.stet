@@ -1,5 +1,5 @@
 // A player's recent results, and the partial rounds that are waiting to become one.
-import ./card { Round }
+import ./card { Worth }
 import ./course { full_round }
 import ./formula { Formula }
 import ./tenths { Tenths, scaled }
@@ -22,7 +22,7 @@ pub data Waiting { rounds: List<Size> = [], holes: Int = 0, differential: Tenths
 
 // Returns the result that this round completes, if any. A full round is a result by itself. Partial
 // rounds are joined as soon as they reach 18 holes, and are scaled down to 18 if they pass that.
-fn Waiting.join(edit self, position: Size, round: Round) -> Result? {
+fn Waiting.join(edit self, position: Size, round: Worth) -> Result? {
   // The round ends up in exactly one place, and so does each one that was waiting.
   claim match result {
     none => @rounds == old @rounds + [position]
@@ -61,7 +61,7 @@ pub fn Record.new() -> Record { Record {} }
 
 // Adds one day's rounds, in the order that they were played. A result is exceptional if it's far
 // enough below `cut_against`, and none is if that's none. Returns whether there's a new result.
-pub fn Record.add_day(edit self, rounds: [Round], cut_against: Tenths?, formula: Formula) -> Bool {
+pub fn Record.add_day(edit self, rounds: [Worth], cut_against: Tenths?, formula: Formula) -> Bool {
   var has_new_result = false, cuts = Tenths(0)
   for round in rounds {
     if @waiting.join(@rounds_seen, round) is some(completed) {

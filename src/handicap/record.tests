@@ -1,7 +1,7 @@
 import ./samples { flat_card }
 
-fn round_of(over_par: Int, holes: Size = 18) -> Round {
-  flat_card(0, over_par, holes).score(none, Formula {})
+fn round_of(over_par: Int, holes: Size = 18) -> Worth {
+  flat_card(0, over_par, holes).score(none, Formula {}).worth()
 }
 
 test "two nines make one result" {
