@@ -1,0 +1,81 @@
+// What would be unfair to a golfer, however the formula works, tried on made-up seasons.
+import sim
+import ./card { Card, hole_caps }
+import ./course { Course }
+import ./samples { card_of, date }
+import ./seasons { Season, courses, season_days, season_from }
+import ./target
+import ./tenths { Tenths }
+
+// Returns the next morning's handicap, after a card on `day` whose holes are within their caps and
+// add up to `score`.
+fn after_scoring(season: Season, day: Int, course: Course, score: Int) -> Tenths? {
+  var strokes = List<Int>(), spare = score - course.holes()
+  for cap in hole_caps(course, season.on(day).handicap(), season.formula) {
+    extra = min(spare, cap - 1)
+    strokes.push(1 + extra)
+    spare -= extra
+  }
+
+  expect spare == 0
+  earlier = season.cards.filter(card => card.date < date(day))
+  Season { ..season, cards: earlier + [card_of(course, day, strokes)] }.on(day + 1).handicap()
+}
+
+type TestDay = Int where 0 <= it <= season_days
+type CourseNumber = Int where 0 <= it <= 2
+
+test "a real card at the target keeps the handicap, and one stroke more doesn't" (
+  seed: u32,
+  day: TestDay,
+  number: CourseNumber,
+) {
+  season = season_from(seed)
+  course = courses()[number]
+  history = season.on(day)
+  held = history.handicap() else return
+  worst = hole_caps(course, held, season.formula).sum()
+  highest_kept = match target.on_course(history, course) {
+    :at_most(score) => score
+    :any_score => worst
+    :out_of_reach => course.holes() - 1
+    :set_by_committee => return
+    :no_handicap => panic("the player has one")
+  }
+
+  for score in [course.holes(), highest_kept, highest_kept + 1, worst] {
+    if score < course.holes() or score > worst { continue }
+    tomorrow = after_scoring(season, day, course, score) else panic("a handicap is never lost")
+    expect (tomorrow <= held) == (score <= highest_kept)
+  }
+}
+
+test "a better score never gives a higher handicap next morning" (
+  seed: u32,
+  day: TestDay,
+  number: CourseNumber,
+) {
+  season = season_from(seed)
+  course = courses()[number]
+  worst = hole_caps(course, season.on(day).handicap(), season.formula).sum()
+  score = course.holes() + Sim.below(worst - course.holes() + 1)
+  better =
+    after_scoring(season, day, course, max(score - 1 - Sim.below(9), course.holes())) else return
+  expect after_scoring(season, day, course, score) is some(worse) and better <= worse
+}
+
+test "later golf never rewrites an earlier handicap" (seed: u32, day: TestDay) {
+  season = season_from(seed)
+  then = season.on(day)
+  now = season.on(season_days)
+  expect now.timeline.revisions.filter(revision => revision.day <= then.today)
+    == then.timeline.revisions
+}
+
+test "every round is in just one result, or is waiting for one" (seed: u32) {
+  var season = season_from(seed)
+  season.formula.recent = 1000
+  record = season.on(season_days).record
+  used = record.recent.flat_map(entry => entry.rounds) + record.waiting.rounds
+  expect used.sorted() == List.filled_by(season.cards.size, position => position)
+}
