@@ -1,0 +1,100 @@
+// The library's front door: a club, with its formula, its courses and its players' cards.
+import time { Date }
+import unicode
+import ./card { Card, Score }
+import ./committee { Override, Overrides }
+import ./course { Course }
+import ./formula { Formula }
+import ./history { History, replay }
+
+pub data Player { name: Text, cards: List<Card> = [], overrides: Overrides = Overrides.new() }
+
+// The maps are keyed by `unicode.name_key`, so that "ann" doesn't start a second record for "Ann".
+pub type Club {
+  pub readonly formula: Formula,
+  courses: Map<Text, Frozen<Course>> = Map(),
+  players: Map<Text, Player> = Map(),
+}
+
+pub type Problem =
+  | blank_name
+  | repeated_course(Text)
+  | unknown_course(Text)
+  | unknown_player(Text)
+  | wrong_score_count(holes: Int, scores: Int)
+  | nothing_played
+  | refused_override(player: Text, from: Date, committee.Refusal)
+
+pub Problem is Shown {
+  fn text(self) -> Text {
+    match self {
+      :blank_name => "a name can't be blank"
+      :repeated_course(name) => "two courses are called \"{name}\""
+      :unknown_course(name) => "there's no course called \"{name}\""
+      :unknown_player(name) => "there's no player called \"{name}\""
+      :wrong_score_count(holes, scores) => "the course has {holes.with_noun("hole", "holes")}, but the card has {scores.with_noun("score", "scores")}"
+      :nothing_played => "no hole on the card was played"
+      :refused_override(player, from, :ends_before_it_starts) =>
+        "{player}'s override from {from} ends before it starts"
+      :refused_override(player, from, :overlaps(other)) =>
+        "{player}'s override from {from} overlaps the one from {other.from}"
+    }
+  }
+}
+
+pub fn Club.new(take formula: Formula) -> Club { Club { formula } }
+
+pub fn Club.add_course(edit self, take course: Course) fails Problem {
+  claim if fails { identical(self, old self) }
+
+  key = key_of(course.name)
+  if @courses.has(key) { fail :repeated_course(course.name) }
+  @courses[key] = Frozen.of(course)
+}
+
+// A player joins with their first card or override. Cards can be added in any order of dates, but
+// add one day's in the order that they were played. `scores` has an entry for each of the holes.
+pub fn Club.add_card(edit self, player: Str, date: Date, course_name: Str, take scores: List<Score>)
+    fails Problem {
+  claim if fails { identical(self, old self) }
+
+  key = key_of(player)
+  course = @courses.get(key_of(course_name)) else fail :unknown_course(course_name)
+  if scores.size != course.pars.size { fail :wrong_score_count(course.holes(), scores.size) }
+  if scores.all(score => score is :not_played) { fail :nothing_played }
+  @players.get_or_insert(key, Player { name: unicode.trim(player) }).cards
+    .push(Card { date, course, scores })
+}
+
+pub fn Club.add_override(edit self, player: Str, added: Override) fails Problem {
+  claim if fails { identical(self, old self) }
+
+  key = key_of(player)
+  var overrides = @players.get(key)?.overrides else Overrides.new()
+  overrides.add(added) catch refusal { fail :refused_override(player, added.from, refusal) }
+  @players.get_or_insert(key, Player { name: unicode.trim(player) }).overrides = overrides
+}
+
+fn key_of(name: Str) -> Text fails Problem {
+  key = unicode.name_key(name)
+  if key.is_empty() { fail :blank_name }
+  key
+}
+
+// Returns the courses in the order that they were added.
+pub fn Club.course_list(self) -> List<Frozen<Course>> { @courses.values() }
+
+// Returns the players in the order of their names, ignoring case.
+pub fn Club.player_names(self) -> List<Text> {
+  @players.keys().sorted().map(key => @players[key].name)
+}
+
+pub fn Club.player(self, name: Str) -> read Player fails Problem {
+  @players.get(key_of(name)) else fail :unknown_player(name)
+}
+
+// Replays a player's cards up to this morning. Those from that day or later aren't counted.
+pub fn Club.history(self, name: Str, morning: Date) -> History fails Problem {
+  player = @player(name)
+  replay(player.cards, player.overrides, @formula, morning)
+}
