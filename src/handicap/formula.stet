@@ -54,7 +54,7 @@ pub data Formula {
   hard_cap: Margin = 5.0,
 }
   where not picks.is_empty(), "a formula needs at least one pick",
-    picks.all(pick => pick.results <= recent), "a pick can't need more results than `recent`",
+    picks.all(pick => pick.results <= recent), "a pick can't need more results than are recent",
     every i in 1..picks.size { picks[i - 1].results < picks[i].results },
     "picks have to be in rising order of their results"
 
