@@ -16,6 +16,8 @@ data Options {
 
 type Command =
   | list(club: cli.File, scores: cli.File)  // list every player's handicap
+  // explain a handicap, and what will keep it
+  | show(club: cli.File, scores: cli.File, player: Text)
 
 Options is cli.Cli { on as "--on DATE", command as "COMMAND" }
 
@@ -40,6 +42,8 @@ fn report_for(options: Options) -> Text {
   morning = options.on else today()
   match options.command {
     :list(club_file, scores_file) => reports.list(load(club_file, scores_file), morning)
+    :show(club_file, scores_file, player) =>
+      reports.show(load(club_file, scores_file), player, morning)
   }
 }
 

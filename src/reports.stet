@@ -1,10 +1,14 @@
 // Lays out what the library works out, for people to read.
+import printf { replace_control_chars }
 import time { Date }
 import unicode { format_table }
+import ./handicap/average { Average }
 import ./handicap/club { Club }
 import ./handicap/history { History }
+import ./handicap/record { Result }
 import ./handicap/target { Target }
 import ./handicap/tenths { Tenths }
+import ./handicap/timeline { Basis, Limits }
 
 // Lists each player's handicap, with the score that would keep it on the course they last played.
 pub fn list(club: Club, morning: Date) -> Text {
@@ -32,6 +36,118 @@ pub fn list(club: Club, morning: Date) -> Text {
   "Handicaps on the morning of {morning}\n\n"
     + format_table(rows, [:left, :right, :right, :right])
     + later_cards_note(later_cards, morning)
+}
+
+// Shows one player's handicap, the results behind it, and the score that would keep it on each
+// course.
+pub fn show(club: Club, name: Str, morning: Date) -> Text {
+  history = club.history(name, morning)
+  player = replace_control_chars(club.player(name).name)
+  var out = ""
+  if history.timeline.revision_on(history.today) is some(revision) {
+    out.add("{player} holds {revision.handicap} on the morning of {morning}.\n")
+    out.add(
+      "Revised on {revision.date()}: {basis_text(revision.basis, history.formula.percent)}.\n"
+    )
+    counted = if revision.basis is :results(average, _) { average.counted } else { [] }
+    out.add(results_section(history, counted))
+    out.add(targets_section(club, history, revision.handicap))
+  } else {
+    out.add("{player} has no handicap on the morning of {morning}.\n")
+    out.add(
+      "The first comes after {history.formula.picks[0].results.with_noun("result", "results")}.\n"
+    )
+    out.add(results_section(history, []))
+  }
+
+  out + later_cards_note(later_card_count(club, name, history), morning)
+}
+
+fn basis_text(basis: Basis, percent: Int) -> Text {
+  match basis {
+    :results(average, limits) => average_text(average, percent) + brake_text(limits)
+    :carried(limits) =>
+      "the committee's figure, until there are enough results" + brake_text(limits)
+    :committee("") => "set by the committee"
+    :committee(reason) => "set by the committee ({replace_control_chars(reason)})"
+  }
+}
+
+fn average_text(average: Average, percent: Int) -> Text {
+  var out = "best {average.counted.size} of {average.counted.size + average.others.size}"
+  if percent != 100 { out.add(" at {percent}%") }
+  if average.adjustment < 0 { out.add(" less {-average.adjustment}") }
+  if average.adjustment > 0 { out.add(" plus {average.adjustment}") }
+  "{out} is {average.value}"
+}
+
+fn brake_text(limits: Limits) -> Text {
+  brake = limits.brake else return ""
+  match brake {
+    :maximum => ", held to the {brake.title}"
+    :soft_cap | :hard_cap => ", held by the {brake.title} above a low of {or_none(limits.low)}"
+  }
+}
+
+// Each round has a line, and a result's figures are on the line of the round that completed it.
+fn results_section(history: History, counted: [Result]) -> Text {
+  var rows: List<List<Text>> = [round_headings + ["Result", "Cuts", "Counts as"]]
+  for entry in history.record.recent {
+    for position in entry.rounds[..entry.rounds.size - 1] {
+      rows.push(round_cells(history, position) + ["joined"])
+    }
+
+    cuts = if entry.cuts > 0 { "{entry.cuts}" } else { "" }
+    counts_as = if counted.has(entry) { "{entry.value()}" } else { "" }
+    rows.push(
+      round_cells(history, entry.rounds[entry.rounds.size - 1])
+        + ["{entry.differential}", cuts, counts_as]
+    )
+  }
+
+  for position in history.record.waiting.rounds {
+    rows.push(round_cells(history, position) + ["waiting"])
+  }
+
+  if rows.size == 1 { return "" }
+  "\n" + rounds_table(rows)
+}
+
+const round_headings: List<Text> = [
+  "Round", "Date", "Course", "Holes", "Held", "Adjusted", "Differential",
+]
+
+// Rounds are numbered from 1.
+fn round_cells(history: History, position: Size) -> List<Text> {
+  round = history.rounds[position]
+  [
+    "{position + 1}",
+    "{round.card.date}",
+    round.card.course.name,
+    "{round.holes_played}",
+    or_none(round.held),
+    "{round.adjusted_score}",
+    "{round.differential}",
+  ]
+}
+
+fn rounds_table(rows: [List<Text>]) -> Text {
+  format_table(rows, [:right, :left, :left, :right, :right, :right, :right, :right, :right, :right])
+}
+
+fn targets_section(club: Club, history: History, held: Tenths) -> Text {
+  var rows: List<List<Text>> = [["Course", "Par", "Playing handicap", "To keep it"]]
+  for course in club.course_list() {
+    playing_handicap = course.playing_handicap(held, club.formula.standard_slope)
+    rows.push([
+      course.name,
+      "{course.par()}",
+      "{playing_handicap}",
+      target_text(target.on_course(history, course)),
+    ])
+  }
+
+  "\n" + format_table(rows, [:left, :right, :right])
 }
 
 fn or_none(handicap: Tenths?) -> Text { handicap.map(value => "{value}") else "none" }
