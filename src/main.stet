@@ -15,9 +15,9 @@ data Options {
 }
 
 type Command =
-  | list(club: cli.File, scores: cli.File)  // list every player's handicap
-  // explain a handicap, and what will keep it
-  | show(club: cli.File, scores: cli.File, player: Text)
+  | list(club: cli.File, scores: cli.File)                   // list every player's handicap
+  | show(club: cli.File, scores: cli.File, player: Text)     // explain a player's handicap
+  | history(club: cli.File, scores: cli.File, player: Text)  // list their rounds and handicaps
 
 Options is cli.Cli { on as "--on DATE", command as "COMMAND" }
 
@@ -44,6 +44,8 @@ fn report_for(options: Options) -> Text {
     :list(club_file, scores_file) => reports.list(load(club_file, scores_file), morning)
     :show(club_file, scores_file, player) =>
       reports.show(load(club_file, scores_file), player, morning)
+    :history(club_file, scores_file, player) =>
+      reports.full_history(load(club_file, scores_file), player, morning)
   }
 }
 

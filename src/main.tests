@@ -97,11 +97,57 @@ test "show explains a handicap that doesn't come from results" with scenarios {
   })
 }
 
+test "history has every round and every handicap" with scenarios {
+  expected = """
+    History of Ann to the morning of 2026-09-01
+
+    Round  Date        Course  Holes  Held  Adjusted  Differential
+        1  2026-03-07  Heath      18  none        86          13.0
+        2  2026-03-14  Heath      18  none        84          11.2
+        3  2026-03-21  Heath      18  none        87          13.9
+        4  2026-03-28  Heath      18  10.2        85          12.1
+        5  2026-04-04  Heath      18  10.2        93          19.2
+        6  2026-04-11  Meadow      9  11.7        42           9.3
+        7  2026-04-18  Heath      18  11.7        95          20.9
+        8  2026-04-25  Heath      12  11.7        60          11.9
+        9  2026-05-02  Heath      18  11.7        92          18.3
+       10  2026-05-09  Heath      18  12.1        94          20.0
+       11  2026-05-23  Heath      18  12.3        90          16.5
+       12  2026-05-23  Heath      18  12.3        95          20.9
+       13  2026-06-13  Meadow      9  13.9        40           7.2
+
+    From        Handicap  Rounds counted  How
+    2026-03-22      10.2  2               best 1 of 3 less 1.0 is 10.2
+    2026-03-29      10.2  2               best 1 of 4 less 1.0 is 10.2
+    2026-04-05      11.7  2 4             best 2 of 5 is 11.7
+    2026-04-19      11.7  2 4             best 2 of 6 is 11.7
+    2026-04-26      11.7  2 4             best 2 of 7 is 11.7
+    2026-05-03      12.1  1 2 4           best 3 of 8 is 12.1
+    2026-05-10      12.3  2 3 4           best 3 of 8 is 12.4, held by the soft cap above a low of 10.2
+    2026-05-24      13.9  4 6+8 11        best 3 of 8 is 15.6, held by the soft cap above a low of 10.2
+    """
+  with_tool(() => {
+    expect run_command("history club scores Ann --on 2026-09-01") == printed(expected)
+  })
+}
+
+test "history names a cut once, on the morning after it's earned" with scenarios {
+  with_tool(() => {
+    write_file("more", concat([scores_csv, "2026-06-30,Bo,Heath,{"6 ".repeat(18)}\n"]))
+    out = run_command("history club more Bo --on 2026-09-01").stdout
+    expect out.contains(
+      "2026-05-31      17.8  3 5             best 2 of 5 is 17.8; round 5 earned a cut of 1.0\n"
+    )
+    expect out.ends_with("2026-07-01      17.8  3 5             best 2 of 6 is 17.8\n")
+  })
+}
+
 test "a name can't send escapes to the terminal" with scenarios {
   with_tool(() => {
     write_file("odd", "date,player,course,scores\n2020-01-01,A\u{1b}c,Meadow,4 - - - - - - - -\n")
-    expect run_command(each("list club odd", "show club odd A\u{1b}c")).stdout
-      .contains("A\u{fffd}c")
+    expect run_command(
+      each("list club odd", "show club odd A\u{1b}c", "history club odd A\u{1b}c")
+    ).stdout.contains("A\u{fffd}c")
   })
 }
 
@@ -140,7 +186,10 @@ fn every_report(club_text: Str, scores_text: Str) -> Text {
 
   morning = Date { year: 9999, month: 12, day: 31 }
   var out = reports.list(loaded, morning)
-  for name in loaded.player_names() { out.add(reports.show(loaded, name, morning)) }
+  for name in loaded.player_names() {
+    out.add(reports.show(loaded, name, morning) + reports.full_history(loaded, name, morning))
+  }
+
   out
 }
 

@@ -8,7 +8,7 @@ import ./handicap/history { History }
 import ./handicap/record { Result }
 import ./handicap/target { Target }
 import ./handicap/tenths { Tenths }
-import ./handicap/timeline { Basis, Limits }
+import ./handicap/timeline { Basis, Limits, Revision }
 
 // Lists each player's handicap, with the score that would keep it on the course they last played.
 pub fn list(club: Club, morning: Date) -> Text {
@@ -63,6 +63,50 @@ pub fn show(club: Club, name: Str, morning: Date) -> Text {
   out + later_cards_note(later_card_count(club, name, history), morning)
 }
 
+// Lists all of one player's rounds, and every handicap that they've held with the rounds behind it.
+pub fn full_history(club: Club, name: Str, morning: Date) -> Text {
+  history = club.history(name, morning)
+  var out =
+    "History of {replace_control_chars(club.player(name).name)} to the morning of {morning}\n"
+
+  rounds = List.filled_by(history.rounds.size, position => round_cells(history, position))
+  if not rounds.is_empty() { out.add("\n" + rounds_table([round_headings] + rounds)) }
+
+  var rows: List<List<Text>> = [["From", "Handicap", "Rounds counted", "How"]]
+  for revision in history.timeline.revisions {
+    how = basis_text(revision.basis, history.formula.percent) + new_cuts_text(history, revision)
+    rows.push(["{revision.date()}", "{revision.handicap}", counted_rounds(revision.basis), how])
+  }
+
+  if rows.size > 1 { out.add("\n" + format_table(rows, [:left, :right])) }
+  out + later_cards_note(later_card_count(club, name, history), morning)
+}
+
+// Writes rounds that were joined as 6+8.
+fn round_numbers(entry: Result) -> Text { entry.rounds.map(position => "{position + 1}").join("+") }
+
+fn counted_rounds(basis: Basis) -> Text {
+  :results(average, _) = basis else return ""
+  average.counted
+    .sorted_by(entry => entry.completed_by())
+    .map(entry => round_numbers(entry))
+    .join(" ")
+}
+
+// Names the cuts that were earned on the day before a revision.
+fn new_cuts_text(history: History, revision: Revision) -> Text {
+  :results(average, _) = revision.basis else return ""
+  var out = ""
+  for entry in average.counted + average.others {
+    if entry.earned_cut > 0
+        and history.rounds[entry.completed_by()].card.day() + 1 == revision.day {
+      out.add("; round {round_numbers(entry)} earned a cut of {entry.earned_cut}")
+    }
+  }
+
+  out
+}
+
 fn basis_text(basis: Basis, percent: Int) -> Text {
   match basis {
     :results(average, limits) => average_text(average, percent) + brake_text(limits)
@@ -100,8 +144,7 @@ fn results_section(history: History, counted: [Result]) -> Text {
     cuts = if entry.cuts > 0 { "{entry.cuts}" } else { "" }
     counts_as = if counted.has(entry) { "{entry.value()}" } else { "" }
     rows.push(
-      round_cells(history, entry.rounds[entry.rounds.size - 1])
-        + ["{entry.differential}", cuts, counts_as]
+      round_cells(history, entry.completed_by()) + ["{entry.differential}", cuts, counts_as]
     )
   }
 

@@ -17,6 +17,9 @@ pub data Result {
 
 pub fn Result.value(self) -> Tenths { @differential - @cuts }
 
+// Returns the position of the last round that went into it.
+pub fn Result.completed_by(self) -> Size { @rounds[@rounds.size - 1] }
+
 // Partial rounds that don't yet add up to 18 holes.
 pub data Waiting { rounds: List<Size> = [], holes: Int = 0, differential: Tenths = 0.0 }
 
