@@ -1,5 +1,6 @@
 import ./committee { Override }
-import ./formula { Pick }
+import ./course { Course }
+import ./formula { Cut, Pick }
 import ./samples { card_of, date, flat, flat_card, override_of }
 
 // The handicap is just the latest result, so only the brakes hold it back.
@@ -103,4 +104,28 @@ test "good rounds under a generous override don't pile up cuts" {
   cards = List.filled_by(20, day => flat_card(day, 12))
   history = replay(cards, overrides_of([override_of(0, 29, 28.0)]), Formula {}, date(30))
   expect history.handicaps() == [(0, 28.0), (30, 12.0)]
+}
+
+test "the ends of every range can be replayed together" {
+  course = Course {
+    ..flat(),
+    rating: each(1.0, 200.0),
+    slope: each(1, 999),
+    pars: List.filled(18, each(1, 9)),
+  }
+
+  formula = Formula {
+    standard_slope: each(1, 999),
+    hole_cap: 999,
+    maximum: 200.0,
+    low_days: 4_000_000,
+    cuts: [Cut { margin: 0.0, cut: 200.0 }],
+  }
+
+  cards = List.filled_by(
+    50,
+    day => card_of(course, day, List.filled(18, if day % 25 < 20 { 1 } else { 999 })),
+  )
+  history = replay(cards, overrides_of([override_of(0, 0, each(-200.0, 200.0))]), formula, date(50))
+  expect history.handicap() is some(held) and held <= 200.0
 }
