@@ -19,3 +19,27 @@
 5. My handicap comes from my best recent results, and no round of mine is lost or counted twice.
 6. While an override is in force, I hold exactly the handicap that the committee set.
 7. If I make the score that I was told I need, my handicap doesn't rise. One stroke more, and it does.
+
+## Other rules
+- A handicap is revised only on the morning after a new result, and when an override starts or ends.
+  It doesn't drift while a player is away, even when their old low expires.
+- One day's cards were played in the order listed. That decides which partial rounds are joined and
+  which result drops out first. Two identical cards are two rounds.
+- The holes of a player with no handicap are capped as if they held the maximum, and they earn no cut.
+- A hole that was picked up counts as its cap. No cap is below one stroke.
+- A negative playing handicap gives strokes back from the easiest hole.
+- Each of a set of joined rounds is capped by its own day's handicap. Their result is as recent as
+  the last of them, and it's that morning's handicap that it has to beat for a cut.
+- A result earns only the largest cut that it qualifies for. Cuts from several results add up, and
+  they cover all of that day's results, but no later ones.
+- Of two equal results, the newer is shown as counting.
+- An override may pass the maximum. Two for one player can't share a day.
+- If an override ends before there are enough results, its handicap carries on, within the brakes.
+  So a one-day override gives a newcomer a starting handicap.
+- A target is for all of a course's holes. On a short course it's "any score" if the round would only
+  wait to be joined.
+- Names of players and courses match whatever their case or the space around them.
+- One bad card refuses the whole file. So does an unknown name in the club's JSON, while extra
+  columns in the CSV are ignored.
+- Numbers have wide ranges: strokes and slopes are 1 to 999, pars 1 to 9, ratings 1 to 200, and
+  handicaps that the club gives are -200 to 200.
