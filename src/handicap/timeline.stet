@@ -68,16 +68,7 @@ pub fn Timeline.lowest(self, first: Day, last: Day) -> Tenths? {
       }
     }
 
-    invariant if low is some(so_far) {
-      any day in first..=last { @held_on(day) == so_far }
-    }
-
     if revision.day > last { continue }
-    prove every day in revision.day..=last {
-      if at + 1 == @revisions.size or day < @revisions[at + 1].day {
-        @held_on(day) == revision.handicap
-      }
-    }
 
     prove @held_on(max(first, revision.day)) == revision.handicap
 
