@@ -56,14 +56,23 @@ and -1.25 becomes -1.2. The defaults are in parentheses.
 5. **Cuts.** A result that beats the morning's handicap by a `margin` in `cuts` takes that entry's
    `cut` off every recent result (1.0 for a margin of 7.0, and 2.0 for 10.0).
 6. **Average.** Of the `recent` (20) latest results, `picks` says how many of the best are averaged,
-   and what's then added (from the best 1 of 3 less 2.0, up to the best 8 of 20). The average is
-   taken at `percent` (100), and rounded.
+   and what's then added (the table below). The average is taken at `percent` (100), and rounded.
 7. **Brakes.** The recent low is the lowest handicap held on the last `low_days` (365) mornings. Of a
    rise beyond `soft_cap` (3.0) above it, `soft_percent` (50) is kept, rounded. No handicap is more
    than `hard_cap` (5.0) above it, or above `maximum` (54.0).
 
 The new handicap is held from the next morning. An override replaces it for the days that it covers.
 [NOTES.md](NOTES.md) has the finer points.
+
+These are the usual `picks`. Fewer than 3 results give no handicap.
+
+| Recent results | 3 | 4 | 5 | 6 | 7-8 | 9-11 | 12-14 | 15-16 | 17-18 | 19 | 20 |
+|-|-|-|-|-|-|-|-|-|-|-|-|
+| The best that are averaged | 1 | 1 | 1 | 2 | 2 | 3 | 4 | 5 | 6 | 7 | 8 |
+| Added | -2.0 | -1.0 | 0 | -1.0 | 0 | 0 | 0 | 0 | 0 | 0 | 0 |
+
+A club writes its own as a list in rising order, such as `[{"results": 3, "best": 1, "adjustment":
+-2.0}, {"results": 7, "best": 2}]`. Each applies from its number of `results` until the next.
 
 ## The library
 It's in src/handicap, and uses no files or clock. Start from `Club`, which `reading` can fill from
