@@ -2,6 +2,7 @@
 import time { Date }
 import ./course { Course }
 import ./formula { Formula }
+import ./rules
 import ./tenths { Tenths, scaled }
 import ./timeline { Day }
 
@@ -36,6 +37,7 @@ pub fn Round.worth(self) -> Worth {
 pub fn hole_caps(course: Course, held: Tenths?, formula: Formula) -> List<Int> {
   claim result.size == course.pars.size
   claim every cap in result { cap >= 1 }
+  claim every hole, cap in result { cap == rules.hole_cap(course, held?.units, formula, hole) }
 
   playing_handicap = course.playing_handicap(held else formula.maximum, formula.standard_slope)
   List.filled_by(course.pars.size, hole => {
@@ -46,6 +48,7 @@ pub fn hole_caps(course: Course, held: Tenths?, formula: Formula) -> List<Int> {
 fn Score.capped(self, cap: Int) -> Int {
   require cap >= 1
 
+  claim result == rules.counts_as(self, cap)
   claim result <= cap
   claim if self is :strokes(taken) { result <= taken and (result == taken or result == cap) }
 
@@ -58,9 +61,9 @@ fn Score.capped(self, cap: Int) -> Int {
 
 pub fn Card.score(self, held: Tenths?, formula: Formula) -> Round {
   claim result.card == self and result.held == held
-  claim result.holes_played == @scores.count(score => score is not :not_played)
-  claim result.adjusted_score == range_list(0, @scores.size)
-    .sum(hole => @scores[hole].capped(hole_caps(@course, held, formula)[hole]))
+  claim result.holes_played == rules.holes_played(self)
+  claim result.adjusted_score == rules.adjusted_score(self, held?.units, formula)
+  claim result.differential.units == rules.card_differential(self, held?.units, formula)
 
   caps = hole_caps(@course, held, formula)
   var holes_played = 0, par_played = 0, adjusted_score = 0
@@ -83,6 +86,8 @@ pub fn Card.score(self, held: Tenths?, formula: Formula) -> Round {
 // The rating of some of a course's holes is their par, plus their even share of the gap between the
 // course's rating and its par. For all of its holes, that comes to the course's rating.
 pub fn differential(course: Course, holes_played: Int, over_par: Int, formula: Formula) -> Tenths {
+  claim result.units == rules.differential(course, holes_played, over_par, formula)
+
   // This is multiplied by the course's holes, so that nothing is rounded until the end.
   over_rating =
     Tenths(over_par) * course.holes() - (course.rating - Tenths(course.par())) * holes_played

@@ -1,4 +1,5 @@
 // A rated course, and the strokes that a handicap gives on it.
+import ./rules
 import ./tenths { Tenths, rounded }
 
 pub const full_round = 18
@@ -35,6 +36,8 @@ pub fn Course.par(self) -> Int { @pars.sum() }
 // Returns the whole strokes that a player gets on this course, which is
 // handicap × holes ÷ 18 × slope ÷ standard slope + rating - par, rounded once.
 pub fn Course.playing_handicap(self, handicap: Tenths, standard_slope: Slope) -> Int {
+  claim result == rules.playing_handicap(self, handicap.units, standard_slope)
+
   denominator = full_round * standard_slope
   for_skill = handicap.units * @holes() * @slope
   for_course = (@rating - Tenths(@par())).units * denominator
@@ -45,6 +48,8 @@ pub fn Course.playing_handicap(self, handicap: Tenths, standard_slope: Slope) ->
 // and a player whose playing handicap is negative gives them back from the easiest.
 pub fn Course.strokes_given(self, playing_handicap: Int, hole: Size) -> Int {
   require hole < @pars.size
+
+  claim result == rules.strokes_given(self, playing_handicap, hole)
 
   easier_holes = @stroke_indexes.count(index => index > @stroke_indexes[hole])
   (playing_handicap + easier_holes).floor_div(@holes())

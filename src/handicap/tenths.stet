@@ -9,6 +9,7 @@ pub fn rounded(numerator: Int, denominator: Int) -> Int {
   require denominator > 0
 
   claim is_rounded(result, numerator, denominator)
+  claim result == nearest(numerator, denominator)
 
   (2 * numerator + denominator).floor_div(2 * denominator)
 }
@@ -18,11 +19,22 @@ pub spec fn is_rounded(whole: Int, numerator: Int, denominator: Int) -> Bool {
   (2 * whole - 1) * denominator <= 2 * numerator < (2 * whole + 1) * denominator
 }
 
+// The rounding rule for claims, whose numbers have no limit. Only one number meets `is_rounded`.
+pub spec fn nearest(numerator: Int, denominator: Int) -> Int {
+  require denominator > 0
+
+  claim is_rounded(result, numerator, denominator)
+
+  below = numerator.floor_div(denominator)
+  if 2 * numerator.floor_mod(denominator) >= denominator { below + 1 } else { below }
+}
+
 // Returns `amount` × `numerator` ÷ `denominator`, rounded to a tenth.
 pub fn scaled(amount: Tenths, numerator: Int, denominator: Int) -> Tenths {
   require denominator > 0
 
   claim is_rounded(result.units, amount.units * numerator, denominator)
+  claim result.units == nearest(amount.units * numerator, denominator)
 
   Tenths.units(rounded(amount.units * numerator, denominator))
 }

@@ -1,0 +1,71 @@
+// The formula in README.md, step by step, as definitions for claims. None of this is built. The
+// code is proved to agree with it, so it mustn't call the code's own arithmetic.
+//
+// Handicaps, differentials and cuts are Ints here, which count tenths.
+import ./card { Card, Score }
+import ./course { Course }
+import ./formula { Formula }
+import ./tenths { nearest }
+
+spec fn rating_less_par(course: Course) -> Int { course.rating.units - 10 * course.pars.sum() }
+
+// Step 1. This is handicap × holes ÷ 18 × slope ÷ standard slope + rating - par, in whole strokes.
+pub spec fn playing_handicap(course: Course, handicap: Int, standard_slope: Int) -> Int {
+  require standard_slope > 0
+
+  nearest(
+    handicap * course.pars.size * course.slope + rating_less_par(course) * 18 * standard_slope,
+    10 * 18 * standard_slope,
+  )
+}
+
+// Every hole gets the same share of the strokes, and those left over go to the hardest holes.
+pub spec fn strokes_given(course: Course, strokes: Int, hole: Int) -> Int {
+  require 0 <= hole < course.pars.size
+
+  harder_holes = course.stroke_indexes.count(index => index < course.stroke_indexes[hole])
+  extra = if harder_holes < strokes.floor_mod(course.pars.size) { 1 } else { 0 }
+  strokes.floor_div(course.pars.size) + extra
+}
+
+// Step 2. A hole's cap is its par, the strokes given there and the club's allowance.
+pub spec fn hole_cap(course: Course, held: Int?, formula: Formula, hole: Int) -> Int {
+  require 0 <= hole < course.pars.size
+
+  strokes = playing_handicap(course, held else formula.maximum.units, formula.standard_slope)
+  max(course.pars[hole] + strokes_given(course, strokes, hole) + formula.hole_cap, 1)
+}
+
+pub spec fn counts_as(score: Score, cap: Int) -> Int {
+  match score {
+    :strokes(taken) => if taken <= cap { taken } else { cap }
+    :picked_up => cap
+    :not_played => 0
+  }
+}
+
+pub spec fn adjusted_score(card: Card, held: Int?, formula: Formula) -> Int {
+  range_list(0, card.scores.size)
+    .sum(hole => counts_as(card.scores[hole], hole_cap(card.course, held, formula, hole)))
+}
+
+pub spec fn holes_played(card: Card) -> Int { card.scores.count(score => score is not :not_played) }
+
+pub spec fn par_played(card: Card) -> Int {
+  range_list(0, card.scores.size)
+    .sum(hole => if card.scores[hole] is :not_played { 0 } else { card.course.pars[hole] })
+}
+
+// Step 3. This is (over par - (rating - par) × holes played ÷ holes) × standard slope ÷ slope.
+pub spec fn differential(course: Course, played: Int, over_par: Int, formula: Formula) -> Int {
+  holes = course.pars.size
+  nearest(
+    (10 * over_par * holes - rating_less_par(course) * played) * formula.standard_slope,
+    course.slope * holes,
+  )
+}
+
+pub spec fn card_differential(card: Card, held: Int?, formula: Formula) -> Int {
+  over_par = adjusted_score(card, held, formula) - par_played(card)
+  differential(card.course, holes_played(card), over_par, formula)
+}
