@@ -1,6 +1,9 @@
 // Picks a player's best recent results, and averages them.
+part proofs/average
+
 import ./formula { Formula }
-import ./record { Result }
+import ./record { Result, exact_value }
+import ./rules
 import ./tenths { Tenths, is_rounded, scaled }
 
 // Both lists have the best result first.
@@ -14,6 +17,7 @@ pub data Average {
 
 // `recent` has the oldest result first. Returns none if there are too few.
 pub fn of_best(recent: [Result], formula: Formula) -> Average? {
+  claim result?.value.units == rules.average_of_best(recent.map(exact_value), formula)
   claim (result is none) == formula.picks.all(pick => pick.results > recent.size)
   claim if result is some(average) {
     is_permutation(average.counted + average.others, recent) and every counted in average.counted {
@@ -38,7 +42,11 @@ pub fn of_best(recent: [Result], formula: Formula) -> Average? {
   counted.sort_by(entry => entry.value())
   others = counted.split_off(pick.best)
 
+  proof best_are_lowest(recent, counted, others)
+
   total = counted.sum(entry => entry.value())
+  prove total.units == counted.sum(exact_value)
+  prove total.units == rules.best_total(recent.map(exact_value), pick.best)
   value = scaled(total, formula.percent, 100 * pick.best) + pick.adjustment
   Average { counted, others, adjustment: pick.adjustment, value }
 }

@@ -1,5 +1,6 @@
 // The numbers that a club chooses. The defaults follow the World Handicap System.
 import ./course { Slope }
+import ./rules
 import ./tenths { Tenths }
 
 // These ranges are far wider than any real club needs. They keep the arithmetic from overflowing.
@@ -60,12 +61,15 @@ pub data Formula {
 
 // Returns none if that's too few results for a handicap.
 pub fn Formula.pick_for(self, results: Int) -> read Pick? {
+  claim result == rules.pick_for(self, results)
+
   @picks.last_where(pick => pick.results <= results)
 }
 
 // Returns the largest cut that a result qualifies for, or 0 if it isn't exceptional.
 pub fn Formula.cut_for(self, differential: Tenths, held: Tenths) -> Tenths {
   claim result >= 0
+  claim result.units == rules.cut_for(@cuts, held.units - differential.units)
 
   @cuts.filter(rule => held - differential >= rule.margin).map(rule => rule.cut).max() else 0.0
 }

@@ -1,5 +1,6 @@
 // The brakes on a rising handicap.
 import ./formula { Formula }
+import ./rules
 import ./tenths { Tenths, scaled }
 
 pub table Brake | title: Str {
@@ -17,6 +18,7 @@ fn Limited.lower_to(edit self, ceiling: Tenths, brake: Brake) {
 
 // `low` is the recent low, or none for a player's first handicap.
 pub fn apply(proposed: Tenths, low: Tenths?, formula: Formula) -> Limited {
+  claim result.handicap.units == rules.braked(proposed.units, low?.units, formula)
   claim result.handicap <= formula.maximum
   claim if low is some(lowest) { result.handicap <= lowest + formula.hard_cap }
 

@@ -15,7 +15,13 @@ pub data Result {
   cuts: Tenths = 0.0,
 }
 
-pub fn Result.value(self) -> Tenths { @differential - @cuts }
+pub fn Result.value(self) -> Tenths {
+  claim result.units == exact_value(self)
+
+  @differential - @cuts
+}
+
+pub spec fn exact_value(entry: Result) -> Int { entry.differential.units - entry.cuts.units }
 
 // Returns the position of the last round that went into it.
 pub fn Result.completed_by(self) -> Size { @rounds[@rounds.size - 1] }

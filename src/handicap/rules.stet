@@ -4,7 +4,7 @@
 // Handicaps, differentials and cuts are Ints here, which count tenths.
 import ./card { Card, Score }
 import ./course { Course }
-import ./formula { Formula }
+import ./formula { Cut, Formula, Pick }
 import ./tenths { nearest }
 
 spec fn rating_less_par(course: Course) -> Int { course.rating.units - 10 * course.pars.sum() }
@@ -68,4 +68,53 @@ pub spec fn differential(course: Course, played: Int, over_par: Int, formula: Fo
 pub spec fn card_differential(card: Card, held: Int?, formula: Formula) -> Int {
   over_par = adjusted_score(card, held, formula) - par_played(card)
   differential(card.course, holes_played(card), over_par, formula)
+}
+
+// Step 5. A result earns the largest of the cuts whose margins it beats the handicap by.
+pub spec fn cut_for(cuts: [Cut], beaten_by: Int) -> Int {
+  claim every rule in cuts {
+    if rule.margin.units <= beaten_by { rule.cut.units <= result }
+  }
+
+  claim result >= 0
+  claim result == 0
+    or any rule in cuts { rule.margin.units <= beaten_by and rule.cut.units == result }
+
+  rule = cuts.last() else return 0
+  earned = if rule.margin.units <= beaten_by { rule.cut.units } else { 0 }
+  max(earned, cut_for(cuts[..cuts.size - 1], beaten_by))
+}
+
+// Step 6. Of the picks that there are enough results for, the one that needs most applies.
+pub spec fn pick_for(formula: Formula, results: Int) -> Pick? {
+  claim (result is none) == formula.picks.all(pick => pick.results > results)
+  claim if result is some(pick) {
+    formula.picks.has(pick)
+      and pick.results <= results
+      and every other in formula.picks { other.results <= pick.results or other.results > results }
+  }
+
+  formula.picks.last_where(pick => pick.results <= results)
+}
+
+// Returns the lowest total that any `count` of the values make.
+pub spec fn best_total(values: [Int], count: Int) -> Int {
+  if count <= 0 { return 0 }
+  if count >= values.size { return values.sum() }
+  (earlier, last) = (values[..values.size - 1], values[values.size - 1])
+  min(best_total(earlier, count), best_total(earlier, count - 1) + last)
+}
+
+// Returns none if there are too few values.
+pub spec fn average_of_best(values: [Int], formula: Formula) -> Int? {
+  pick = try pick_for(formula, values.size)
+  nearest(best_total(values, pick.best) * formula.percent, 100 * pick.best) + pick.adjustment.units
+}
+
+// Step 7. `low` is the recent low, if there is one.
+pub spec fn braked(proposed: Int, low: Int?, formula: Formula) -> Int {
+  lowest = low else return min(proposed, formula.maximum.units)
+  excess = max(proposed - lowest - formula.soft_cap.units, 0)
+  softened = proposed - excess + nearest(excess * formula.soft_percent, 100)
+  min(min(softened, lowest + formula.hard_cap.units), formula.maximum.units)
 }
