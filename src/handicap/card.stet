@@ -29,6 +29,10 @@ pub data Round {
 // All that a round adds to a player's record.
 pub data Worth { holes_played: Int, differential: Tenths }
 
+pub spec fn exact_worth(worth: Worth) -> rules.Scored {
+  rules.Scored { holes: worth.holes_played, differential: worth.differential.units }
+}
+
 pub fn Round.worth(self) -> Worth {
   Worth { holes_played: @holes_played, differential: @differential }
 }

@@ -20,6 +20,8 @@ pub type History {
   pub readonly record: Record,
 }
   claim every revision in @timeline.revisions { revision.day <= @today }
+  // The record, whose own claim is that it has each round just once, has seen all of the rounds.
+  claim @record.rounds_seen == @rounds.size and @record.fits(@formula)
   // Every round was judged by the handicap that was held on the morning of its day.
   claim every round in @rounds {
     round.card.day() < @today

@@ -70,6 +70,60 @@ pub spec fn card_differential(card: Card, held: Int?, formula: Formula) -> Int {
   differential(card.course, holes_played(card), over_par, formula)
 }
 
+// A round, once it has been scored.
+pub spec data Scored { holes: Int, differential: Int }
+
+// `rounds` are positions in the player's history, and `cuts` is the total that's been taken off.
+pub spec data Result { rounds: List<Int>, differential: Int, earned_cut: Int, cuts: Int }
+
+pub spec data Waiting { rounds: List<Int> = [], holes: Int = 0, differential: Int = 0 }
+
+// Every result that a player has ever had, oldest first, and the rounds that aren't in one yet.
+pub spec data Ledger {
+  results: List<Result> = [],
+  waiting: Waiting = Waiting {},
+  rounds_seen: Int = 0,
+}
+
+// Step 4. A round of 18 holes is a result. Shorter ones wait until they add up to 18 or more.
+pub spec fn Ledger.with_round(self, round: Scored, cut_against: Int?, formula: Formula) -> Ledger {
+  seen = Ledger { ..self, rounds_seen: @rounds_seen + 1 }
+  if round.holes == 18 {
+    whole = new_result([@rounds_seen], round.differential, cut_against, formula)
+    return Ledger { ..seen, results: @results + [whole] }
+  }
+
+  waiting = Waiting {
+    rounds: @waiting.rounds + [@rounds_seen],
+    holes: @waiting.holes + round.holes,
+    differential: @waiting.differential + round.differential,
+  }
+
+  if waiting.holes < 18 { return Ledger { ..seen, waiting } }
+  for_18_holes = nearest(waiting.differential * 18, waiting.holes)
+  joined = new_result(waiting.rounds, for_18_holes, cut_against, formula)
+  Ledger { ..seen, results: @results + [joined], waiting: Waiting {} }
+}
+
+pub spec fn Ledger.with_rounds(
+  self,
+  rounds: [Scored],
+  cut_against: Int?,
+  formula: Formula,
+) -> Ledger {
+  claim @results.is_prefix_of(result.results)
+
+  last = rounds.last() else return self
+  @with_rounds(rounds[..rounds.size - 1], cut_against, formula)
+    .with_round(last, cut_against, formula)
+}
+
+// No cut is earned if `cut_against` is none.
+spec fn new_result(rounds: [Int], worth: Int, cut_against: Int?, formula: Formula) -> Result {
+  earned_cut = if cut_against is some(held) { cut_for(formula.cuts, held - worth) } else { 0 }
+  Result { rounds, differential: worth, earned_cut, cuts: 0 }
+}
+
 // Step 5. A result earns the largest of the cuts whose margins it beats the handicap by.
 pub spec fn cut_for(cuts: [Cut], beaten_by: Int) -> Int {
   claim every rule in cuts {
@@ -83,6 +137,27 @@ pub spec fn cut_for(cuts: [Cut], beaten_by: Int) -> Int {
   rule = cuts.last() else return 0
   earned = if rule.margin.units <= beaten_by { rule.cut.units } else { 0 }
   max(earned, cut_for(cuts[..cuts.size - 1], beaten_by))
+}
+
+// At the end of a day, the cuts that its results earned come off every recent result.
+pub spec fn Ledger.after_day(
+  self,
+  rounds: [Scored],
+  cut_against: Int?,
+  formula: Formula,
+) -> Ledger {
+  played = @with_rounds(rounds, cut_against, formula)
+  cuts = played.results[@results.size..].sum(entry => entry.earned_cut)
+  recent = played.recent(formula)
+  older = played.results[..played.results.size - recent.size]
+  Ledger {
+    ..played,
+    results: older + recent.map(entry => Result { ..entry, cuts: entry.cuts + cuts }),
+  }
+}
+
+pub spec fn Ledger.recent(self, formula: Formula) -> [Result] {
+  @results.last_items(formula.recent)
 }
 
 // Step 6. Of the picks that there are enough results for, the one that needs most applies.
