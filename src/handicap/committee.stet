@@ -1,6 +1,7 @@
 // The handicaps that a committee has set for one player.
 import time { Date }
 import ./formula { Handicap }
+import ./rules
 import ./timeline { Day }
 
 // The player holds `handicap` on every day from `from` through `until`, or for good if that's none.
@@ -10,7 +11,11 @@ pub fn Override.first_day(self) -> Day { @from.day_number() }
 
 pub fn Override.last_day(self) -> Day? { @until.map(date => date.day_number()) }
 
-pub fn Override.covers(self, day: Day) -> Bool { @first_day() <= day <= (@last_day() else day) }
+pub fn Override.covers(self, day: Day) -> Bool {
+  claim result == rules.covers(self, day)
+
+  @first_day() <= day <= (@last_day() else day)
+}
 
 pub type Refusal = ends_before_it_starts | overlaps(Override)
 

@@ -1,13 +1,16 @@
 // Replays one player's cards, a day at a time, into the handicaps that they held.
+part proofs/history, proofs/sorting
+
 import time { Date }
 import ./average
-import ./card { Card, Round, Worth }
+import ./card { Card, Round, Worth, exact_worth }
 import ./committee { Overrides }
 import ./formula { Formula }
 import ./limits
-import ./record { Record }
+import ./record { Record, exact_result, exact_value }
+import ./rules { Career }
 import ./tenths { Tenths }
-import ./timeline { Basis, Day, Limits, Revision, Timeline }
+import ./timeline { Basis, Day, Limits, Revision, Timeline, before_the_calendar }
 
 // All that had happened to a player by the morning of `today`.
 pub type History {
@@ -18,7 +21,17 @@ pub type History {
   // In the order that they were played.
   pub readonly rounds: List<Round>,
   pub readonly record: Record,
+  // All that `replay` was given. Only claims need them, so they aren't stored.
+  pub readonly cards: ProofOnly<List<Card>>,
 }
+  claim @today >= before_the_calendar
+  // The results, and every morning's handicap, are just what rules.stet makes of the cards.
+  claim @record.ledger() == career_of(@cards, @overrides, @formula).ledger_on(@today)
+  claim every day: Day {
+    if day <= @today {
+      @timeline.held_on(day)?.units == career_of(@cards, @overrides, @formula).held_on(day)
+    }
+  }
   claim every revision in @timeline.revisions { revision.day <= @today }
   // The record, whose own claim is that it has each round just once, has seen all of the rounds.
   claim @record.rounds_seen == @rounds.size and @record.fits(@formula)
@@ -46,12 +59,17 @@ pub type History {
     }
   }
 
-const before_the_calendar: Day = Date { year: 0, month: 1, day: 1 }.day_number() - 1
+pub spec fn History.career(self) -> Career { career_of(@cards, @overrides, @formula) }
+
+pub spec fn career_of(cards: [Card], overrides: Overrides, formula: Formula) -> Career {
+  Career { cards, overrides: overrides.all, formula }
+}
 
 // Replays the cards that are dated before `morning`. They can be in any order, except that those of
 // one day are taken to have been played in the order given.
 pub fn replay(cards: [Card], overrides: Overrides, formula: Formula, morning: Date) -> History {
-  claim result.formula == formula
+  claim result.cards == cards
+    and result.formula == formula
     and result.overrides == overrides
     and result.today == morning.day_number()
   claim is_permutation(
@@ -66,12 +84,18 @@ pub fn replay(cards: [Card], overrides: Overrides, formula: Formula, morning: Da
     timeline: Timeline.new(),
     rounds: [],
     record: Record.new(),
+    cards: proof_only(cards),
   }
 
   played = cards.filter(card => card.day() < morning.day_number()).sorted_by(card => card.day())
   days = played.chunks_by(card => card.day())
+  proof runs_are_days(cards, morning.day_number(), played, days)
   for at, days_cards in days {
     invariant history.rounds.map(round => round.card) == days[..at].flat_map(run => run)
+    invariant history.cards == cards
+      and history.formula == formula
+      and history.overrides == overrides
+    invariant history.today == if at == 0 { before_the_calendar } else { days[at - 1][0].day() + 1 }
 
     history.wait_until(days_cards[0].day())
     history.play_day(days_cards)
@@ -86,6 +110,9 @@ pub fn History.handicap(self) -> Tenths? { @timeline.held_on(@today) }
 
 // Returns the low that would limit a revision tomorrow morning.
 pub fn History.recent_low(self) -> Tenths? {
+  claim result?.units == @career().lowest(@today + 1 - @formula.low_days, @today)
+
+  proof lowest_is_least(@career(), @today + 1 - @formula.low_days, @today)
   @timeline.lowest(@today + 1 - @formula.low_days, @today)
 }
 
@@ -98,8 +125,9 @@ internal fn History.handicap_after(self, round: Worth) -> Tenths? {
 // Moves on to the morning of `day`, with no golf played.
 fn History.wait_until(edit self, day: Day) {
   require day >= @today
+  proved require every card in @cards { card.day() < @today or card.day() >= day }
 
-  claim @today == day
+  claim @today == day and @cards == old @cards
   claim @formula == old @formula and @overrides == old @overrides and @rounds == old @rounds
 
   while @today < day {
@@ -111,25 +139,39 @@ fn History.wait_until(edit self, day: Day) {
 // Moves on toward `limit`, for as long as no override starts or ends.
 fn History.skip_quiet_days(edit self, limit: Day) {
   require limit >= @today
+  proved require every card in @cards { card.day() < @today or card.day() >= limit }
 
   prove every later: Day {
     if later >= @today { @timeline.held_on(later) == @timeline.held_on(@today) }
   }
 
-  @today = @overrides.unchanged_through(@today, limit)
+  through = @overrides.unchanged_through(@today, limit)
+  proof quiet_days_change_nothing(@career(), @today, through)
+  @today = through
 }
 
 // Scores today's cards, and moves on to tomorrow morning.
 fn History.play_day(edit self, cards: [Card]) {
-  proved require every card in cards { card.day() == @today }
+  proved require cards == @career().cards_on(@today)
 
-  claim @today == old @today + 1
+  claim @today == old @today + 1 and @cards == old @cards
   claim @formula == old @formula and @overrides == old @overrides
   claim @rounds.map(round => round.card) == (old @rounds).map(round => round.card) + cards
 
   held = @handicap()
   rounds = cards.map(card => card.score(held, @formula))
   (record, revision) = @outcome_of(rounds.map(round => round.worth()))
+  prove rounds.map(round => round.worth()).map(exact_worth)
+    == cards.map(card => rules.scored(card, held?.units, @formula))
+  prove record.ledger() == @career().ledger_on(@today + 1)
+  prove record.recent.map(exact_value) == record.ledger().recent_values(@formula)
+  prove (revision?.handicap else held)?.units == @career().held_on(@today + 1)
+  prove if @overrides.in_force(@today + 1) is none
+      and (revision?.handicap else held) is some(next) {
+    every earlier in @today + 1 - @formula.low_days..=@today {
+      if @timeline.held_on(earlier) is some(before) { next <= before + @formula.hard_cap }
+    }
+  }
 
   if revision is some(due) { @timeline.add(due) }
   @record = record
@@ -140,6 +182,11 @@ fn History.play_day(edit self, cards: [Card]) {
 // Returns the record that playing these rounds today would leave, and the revision that would then
 // be due tomorrow morning.
 fn History.outcome_of(self, rounds: [Worth]) -> (Record, Revision?) {
+  spec career = @career()
+  spec against = if career.set_on(@today) is none { career.held_on(@today) } else { none }
+  claim result.0.ledger() == @record.ledger().after_day(rounds.map(exact_worth), against, @formula)
+  claim result.0.fits(@formula) and result.0.rounds_seen == @record.rounds_seen + rounds.size
+
   // A handicap that the committee has fixed can't respond to a cut, so each good round would earn
   // another.
   cut_against = if @overrides.in_force(@today) is none { @handicap() } else { none }

@@ -3,9 +3,11 @@
 //
 // Handicaps, differentials and cuts are Ints here, which count tenths.
 import ./card { Card, Score }
+import ./committee { Override }
 import ./course { Course }
 import ./formula { Cut, Formula, Pick }
 import ./tenths { nearest }
+import ./timeline { before_the_calendar }
 
 spec fn rating_less_par(course: Course) -> Int { course.rating.units - 10 * course.pars.sum() }
 
@@ -72,6 +74,10 @@ pub spec fn card_differential(card: Card, held: Int?, formula: Formula) -> Int {
 
 // A round, once it has been scored.
 pub spec data Scored { holes: Int, differential: Int }
+
+pub spec fn scored(card: Card, held: Int?, formula: Formula) -> Scored {
+  Scored { holes: holes_played(card), differential: card_differential(card, held, formula) }
+}
 
 // `rounds` are positions in the player's history, and `cuts` is the total that's been taken off.
 pub spec data Result { rounds: List<Int>, differential: Int, earned_cut: Int, cuts: Int }
@@ -160,6 +166,10 @@ pub spec fn Ledger.recent(self, formula: Formula) -> [Result] {
   @results.last_items(formula.recent)
 }
 
+pub spec fn Ledger.recent_values(self, formula: Formula) -> [Int] {
+  @recent(formula).map(entry => entry.differential - entry.cuts)
+}
+
 // Step 6. Of the picks that there are enough results for, the one that needs most applies.
 pub spec fn pick_for(formula: Formula, results: Int) -> Pick? {
   claim (result is none) == formula.picks.all(pick => pick.results > results)
@@ -192,4 +202,63 @@ pub spec fn braked(proposed: Int, low: Int?, formula: Formula) -> Int {
   excess = max(proposed - lowest - formula.soft_cap.units, 0)
   softened = proposed - excess + nearest(excess * formula.soft_percent, 100)
   min(min(softened, lowest + formula.hard_cap.units), formula.maximum.units)
+}
+
+// All that decides one player's handicaps. The rest of this file applies the steps day by day.
+pub spec data Career { cards: List<Card>, overrides: List<Override>, formula: Formula }
+
+// Returns the handicap on that morning.
+pub spec fn Career.held_on(self, day: Int) -> Int? {
+  decreases (max(day - before_the_calendar, 0), 2)
+
+  if day <= before_the_calendar { return none }
+  @set_on(day) else @revised_on(day) else @held_on(day - 1)
+}
+
+// Returns the handicap that the committee has set for that day.
+pub spec fn Career.set_on(self, day: Int) -> Int? {
+  @overrides.first_where(each => covers(each, day))?.handicap.units
+}
+
+pub spec fn covers(each: Override, day: Int) -> Bool {
+  each.from.day_number() <= day and not (each.until is some(last) and last.day_number() < day)
+}
+
+// The morning after a new result or an override brings the braked average of the best of the latest
+// results. If there are too few, the override's handicap stands in for it.
+pub spec fn Career.revised_on(self, day: Int) -> Int? {
+  require day > before_the_calendar
+  decreases (max(day - before_the_calendar, 0), 1)
+
+  ledger = @ledger_on(day)
+  has_new_result = ledger.results.size > @ledger_on(day - 1).results.size
+  if not has_new_result and @set_on(day - 1) is none { return none }
+
+  proposed = try (average_of_best(ledger.recent_values(@formula), @formula) else @set_on(day - 1))
+  braked(proposed, @lowest(day - @formula.low_days, day - 1), @formula)
+}
+
+// Returns the results that there were on that morning. A day's cards count in the order given.
+pub spec fn Career.ledger_on(self, day: Int) -> Ledger {
+  decreases (max(day - before_the_calendar, 0), 0)
+
+  if day <= before_the_calendar { return Ledger {} }
+  held = @held_on(day - 1)
+  rounds = @cards_on(day - 1).map(card => scored(card, held, @formula))
+  cut_against = if @set_on(day - 1) is none { held } else { none }
+  @ledger_on(day - 1).after_day(rounds, cut_against, @formula)
+}
+
+pub spec fn Career.cards_on(self, day: Int) -> [Card] {
+  @cards.filter(card => card.date.day_number() == day)
+}
+
+// Returns the lowest handicap that was held on the mornings from `first` through `last`.
+pub spec fn Career.lowest(self, first: Int, last: Int) -> Int? {
+  decreases (max(last - before_the_calendar, 0), 3)
+
+  if last < first or last <= before_the_calendar { return none }
+  earlier = @lowest(first, last - 1)
+  held = @held_on(last) else return earlier
+  min(held, earlier else held)
 }

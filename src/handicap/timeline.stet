@@ -7,6 +7,8 @@ import ./tenths { Tenths }
 // Days are counted from 1970, as by `Date.day_number`.
 pub type Day = Int
 
+pub const before_the_calendar: Day = Date { year: 0, month: 1, day: 1 }.day_number() - 1
+
 // A handicap, which is held from the morning of `day` until the next revision.
 pub data Revision { day: Day, handicap: Tenths, basis: Basis }
 
