@@ -8,7 +8,7 @@ import ./committee { Overrides }
 import ./formula { Formula }
 import ./limits
 import ./record { Record, exact_result, exact_value }
-import ./rules { Career }
+import ./rules { Career, Ledger }
 import ./tenths { Tenths }
 import ./timeline { Basis, Day, Limits, Revision, Timeline, before_the_calendar }
 
@@ -33,6 +33,18 @@ pub type History {
     }
   }
   claim every revision in @timeline.revisions { revision.day <= @today }
+  // A new result brings a revision, even if that leaves the handicap as it was.
+  claim every day in before_the_calendar + 1..=@today {
+    career = career_of(@cards, @overrides, @formula)
+    if career.set_on(day) is none and career.revised_by(day, career.ledger_on(day)) is not none {
+      any revision in @timeline.revisions { revision.day == day }
+    }
+  }
+  // Each revision gives the true reason for it.
+  claim every revision in @timeline.revisions {
+    career = career_of(@cards, @overrides, @formula)
+    is_explained(revision, career, career.ledger_on(revision.day))
+  }
   // The record, whose own claim is that it has each round just once, has seen all of the rounds.
   claim @record.rounds_seen == @rounds.size and @record.fits(@formula)
   // Every round was judged by the handicap that was held on the morning of its day.
@@ -63,6 +75,23 @@ pub spec fn History.career(self) -> Career { career_of(@cards, @overrides, @form
 
 pub spec fn career_of(cards: [Card], overrides: Overrides, formula: Formula) -> Career {
   Career { cards, overrides: overrides.all, formula }
+}
+
+spec fn is_explained(revision: Revision, career: Career, ledger: Ledger) -> Bool {
+  (day, formula) = (revision.day, career.formula)
+  if day <= before_the_calendar { return false }
+
+  recent = ledger.recent(formula)
+  low = career.lowest(day - formula.low_days, day - 1)
+  is_due = career.set_on(day) is none and career.revised_by(day, ledger) == revision.handicap.units
+  match revision.basis {
+    :results(best, applied) => is_due and applied.low?.units == low and best.is_of(recent, formula)
+    :carried(applied) =>
+      is_due and applied.low?.units == low and rules.pick_for(formula, recent.size) is none
+    :committee(reason) => any each in career.overrides {
+      each.from.day_number() == day and each.handicap == revision.handicap and each.reason == reason
+    }
+  }
 }
 
 // Replays the cards that are dated before `morning`. They can be in any order, except that those of
@@ -164,14 +193,7 @@ fn History.play_day(edit self, cards: [Card]) {
   prove rounds.map(round => round.worth()).map(exact_worth)
     == cards.map(card => rules.scored(card, held?.units, @formula))
   prove record.ledger() == @career().ledger_on(@today + 1)
-  prove record.recent.map(exact_value) == record.ledger().recent_values(@formula)
   prove (revision?.handicap else held)?.units == @career().held_on(@today + 1)
-  prove if @overrides.in_force(@today + 1) is none
-      and (revision?.handicap else held) is some(next) {
-    every earlier in @today + 1 - @formula.low_days..=@today {
-      if @timeline.held_on(earlier) is some(before) { next <= before + @formula.hard_cap }
-    }
-  }
 
   if revision is some(due) { @timeline.add(due) }
   @record = record
@@ -186,6 +208,7 @@ fn History.outcome_of(self, rounds: [Worth]) -> (Record, Revision?) {
   spec against = if career.set_on(@today) is none { career.held_on(@today) } else { none }
   claim result.0.ledger() == @record.ledger().after_day(rounds.map(exact_worth), against, @formula)
   claim result.0.fits(@formula) and result.0.rounds_seen == @record.rounds_seen + rounds.size
+  claim @follows_rules(result.1, result.0.ledger()) and @keeps_cap(result.1)
 
   // A handicap that the committee has fixed can't respond to a cut, so each good round would earn
   // another.
@@ -198,6 +221,15 @@ fn History.outcome_of(self, rounds: [Worth]) -> (Record, Revision?) {
 }
 
 fn History.tomorrows_revision(self, record: Record, has_new_result: Bool) -> Revision? {
+  proved require record.fits(@formula)
+  proved require has_new_result == (record.ledger().results.size > @record.ledger().results.size)
+
+  claim @follows_rules(result, record.ledger())
+  claim @keeps_cap(result)
+
+  prove record.recent.map(exact_result) == record.ledger().recent(@formula)
+  prove record.recent.map(exact_value) == record.ledger().recent_values(@formula)
+
   day = @today + 1
   if @overrides.in_force(day) is some(set) {
     if set.first_day() < day { return none }
@@ -214,4 +246,24 @@ fn History.tomorrows_revision(self, record: Record, has_new_result: Bool) -> Rev
   applied = Limits { low, brake: limited.brake }
   basis: Basis = if best is some(found) { :results(found, applied) } else { :carried(applied) }
   Revision { day, handicap: limited.handicap, basis }
+}
+
+// Says that this is the revision, if any, that's due tomorrow if today's golf leaves `ledger`.
+spec fn History.follows_rules(self, revision: Revision?, ledger: Ledger) -> Bool {
+  (career, day) = (@career(), @today + 1)
+  match revision {
+    some(due) => due.day == day and is_explained(due, career, ledger)
+    none if career.set_on(day) is some(set) => set == career.held_on(@today)
+    none => career.revised_by(day, ledger) is none
+  }
+}
+
+// Says that tomorrow's handicap is the committee's, or else within the cap above each recent one.
+spec fn History.keeps_cap(self, revision: Revision?) -> Bool {
+  next = (revision?.handicap else @timeline.held_on(@today)) else return true
+  @career().set_on(@today + 1) is not none or every day: Day {
+    if @today + 1 - @formula.low_days <= day <= @today and @timeline.held_on(day) is some(before) {
+      next <= before + @formula.hard_cap
+    }
+  }
 }

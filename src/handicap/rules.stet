@@ -212,7 +212,7 @@ pub spec fn Career.held_on(self, day: Int) -> Int? {
   decreases (max(day - before_the_calendar, 0), 2)
 
   if day <= before_the_calendar { return none }
-  @set_on(day) else @revised_on(day) else @held_on(day - 1)
+  @set_on(day) else @revised_by(day, @ledger_on(day)) else @held_on(day - 1)
 }
 
 // Returns the handicap that the committee has set for that day.
@@ -225,12 +225,11 @@ pub spec fn covers(each: Override, day: Int) -> Bool {
 }
 
 // The morning after a new result or an override brings the braked average of the best of the latest
-// results. If there are too few, the override's handicap stands in for it.
-pub spec fn Career.revised_on(self, day: Int) -> Int? {
+// results in `ledger`. If there are too few, the override's handicap stands in for it.
+pub spec fn Career.revised_by(self, day: Int, ledger: Ledger) -> Int? {
   require day > before_the_calendar
   decreases (max(day - before_the_calendar, 0), 1)
 
-  ledger = @ledger_on(day)
   has_new_result = ledger.results.size > @ledger_on(day - 1).results.size
   if not has_new_result and @set_on(day - 1) is none { return none }
 

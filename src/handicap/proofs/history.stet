@@ -26,6 +26,9 @@ proof fn quiet_days_change_nothing(career: Career, first: Int, last: Int) {
 
   claim career.ledger_on(last) == career.ledger_on(first)
   claim every day in first..=last { career.held_on(day) == career.held_on(first) }
+  claim every day in first + 1..=last {
+    career.set_on(day) is not none or career.revised_by(day, career.ledger_on(day)) is none
+  }
 
   if first < last {
     quiet_days_change_nothing(career, first, last - 1)
