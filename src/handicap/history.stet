@@ -147,6 +147,8 @@ pub fn History.recent_low(self) -> Tenths? {
 
 // Returns the handicap that would be held tomorrow, if this were today's only round.
 internal fn History.handicap_after(self, round: Worth) -> Tenths? {
+  claim result?.units == @career().held_after(@today, exact_worth(round))
+
   (_, revision) = @outcome_of([round])
   revision?.handicap else @handicap()
 }
@@ -204,9 +206,7 @@ fn History.play_day(edit self, cards: [Card]) {
 // Returns the record that playing these rounds today would leave, and the revision that would then
 // be due tomorrow morning.
 fn History.outcome_of(self, rounds: [Worth]) -> (Record, Revision?) {
-  spec career = @career()
-  spec against = if career.set_on(@today) is none { career.held_on(@today) } else { none }
-  claim result.0.ledger() == @record.ledger().after_day(rounds.map(exact_worth), against, @formula)
+  claim result.0.ledger() == @career().ledger_after(@today, rounds.map(exact_worth))
   claim result.0.fits(@formula) and result.0.rounds_seen == @record.rounds_seen + rounds.size
   claim @follows_rules(result.1, result.0.ledger()) and @keeps_cap(result.1)
 
@@ -251,10 +251,10 @@ fn History.tomorrows_revision(self, record: Record, has_new_result: Bool) -> Rev
 // Says that this is the revision, if any, that's due tomorrow if today's golf leaves `ledger`.
 spec fn History.follows_rules(self, revision: Revision?, ledger: Ledger) -> Bool {
   (career, day) = (@career(), @today + 1)
-  match revision {
+  next = career.set_on(day) else career.revised_by(day, ledger) else career.held_on(@today)
+  (revision?.handicap else @timeline.held_on(@today))?.units == next and match revision {
     some(due) => due.day == day and is_explained(due, career, ledger)
-    none if career.set_on(day) is some(set) => set == career.held_on(@today)
-    none => career.revised_by(day, ledger) is none
+    none => career.set_on(day) is not none or career.revised_by(day, ledger) is none
   }
 }
 

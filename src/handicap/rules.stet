@@ -243,9 +243,23 @@ pub spec fn Career.ledger_on(self, day: Int) -> Ledger {
 
   if day <= before_the_calendar { return Ledger {} }
   held = @held_on(day - 1)
-  rounds = @cards_on(day - 1).map(card => scored(card, held, @formula))
-  cut_against = if @set_on(day - 1) is none { held } else { none }
-  @ledger_on(day - 1).after_day(rounds, cut_against, @formula)
+  @ledger_after(day - 1, @cards_on(day - 1).map(card => scored(card, held, @formula)))
+}
+
+// Returns the results that playing these rounds on `day` would leave. Cuts are earned against that
+// morning's handicap, unless it's the committee's.
+pub spec fn Career.ledger_after(self, day: Int, rounds: [Scored]) -> Ledger {
+  decreases (max(day - before_the_calendar, 0), 3)
+
+  cut_against = if @set_on(day) is none { @held_on(day) } else { none }
+  @ledger_on(day).after_day(rounds, cut_against, @formula)
+}
+
+// Returns the handicap on the morning after `day`, if this were that day's only round.
+pub spec fn Career.held_after(self, day: Int, round: Scored) -> Int? {
+  require day >= before_the_calendar
+
+  @set_on(day + 1) else @revised_by(day + 1, @ledger_after(day, [round])) else @held_on(day)
 }
 
 pub spec fn Career.cards_on(self, day: Int) -> [Card] {

@@ -1,7 +1,14 @@
 // The score that a player needs next time to keep their handicap from rising.
-import ./card { Worth, differential, hole_caps }
+part proofs/target
+
+import time { Date }
+import ./card { Card, Worth, differential, hole_caps }
 import ./course { Course }
-import ./history { History }
+import ./committee { Overrides }
+import ./formula { Formula }
+import ./history { History, filter_keeps_a_day, replay }
+import ./rules { Career, Scored }
+import ./timeline { before_the_calendar }
 
 // Scores are adjusted ones, which are totaled after each hole has been capped.
 pub type Target =
@@ -17,14 +24,16 @@ pub type Target =
 // Returns the target for one round of all this course's holes, played on the history's `today`.
 pub fn on_course(history: History, course: Course) -> Target {
   spec best = course.holes()
-  spec worst = hole_caps(course, history.handicap(), history.formula).sum()
+  spec worst = highest_score(course, history.handicap()?.units, history.formula)
+  spec career = history.career()
+  spec today = history.today
   claim (result is :no_handicap) == (history.handicap() is none)
   claim match result {
     :at_most(needed) => best <= needed < worst
-      and not keeps(history, course, needed + 1)
-      and every score in best..=needed { keeps(history, course, score) }
-    :any_score => every score in best..=worst { keeps(history, course, score) }
-    :out_of_reach => not keeps(history, course, best)
+      and not is_kept(career, today, course, needed + 1)
+      and every score in best..=needed { is_kept(career, today, course, score) }
+    :any_score => every score in best..=worst { is_kept(career, today, course, score) }
+    :out_of_reach => not is_kept(career, today, course, best)
     :set_by_committee => history.overrides.all.any(each => each.covers(history.today + 1))
     :no_handicap => true
   }
@@ -43,7 +52,50 @@ pub fn on_course(history: History, course: Course) -> Target {
   :any_score
 }
 
+// A player is given a target from a replay of `cards`. They play all of a course's holes that day,
+// and the next morning `later_cards` are replayed, which add just that `card`.
+pub proof fn a_real_card_does_as_told(
+  cards: [Card],
+  later_cards: [Card],
+  card: Card,
+  next_morning: Date,
+  overrides: Overrides,
+  formula: Formula,
+) {
+  spec before = replay(cards, overrides, formula, card.date)
+  spec after = replay(later_cards, overrides, formula, next_morning)
+  spec score = card.score(before.handicap(), formula).adjusted_score
+
+  require next_morning.day_number() == card.day() + 1
+  require later_cards.filter(each => each.day() < card.day())
+    == cards.filter(each => each.day() < card.day())
+  require later_cards.filter(each => each.day() == card.day()) == [card]
+  require not card.scores.has(:not_played)
+
+  claim if before.handicap() is some(today) {
+    after.handicap() is some(tomorrow) and match on_course(before, card.course) {
+      :at_most(needed) => if score <= needed + 1 { (tomorrow <= today) == (score <= needed) }
+      :any_score => tomorrow <= today
+      :out_of_reach => if score == card.course.holes() { tomorrow > today }
+      :set_by_committee => after.career().set_on(after.today) == tomorrow.units
+      :no_handicap => false
+    }
+  }
+
+  one_more_card(before.career(), after.career(), card)
+  whole_card(card, before.handicap()?.units, formula)
+  prove after.handicap()?.units
+    == before.career().held_after(card.day(), whole_round(card.course, score, formula))
+  prove before.handicap()?.units == before.career().held_on(card.day())
+  prove if before.handicap() is some(today) {
+    after.handicap() is some(tomorrow)
+      and (tomorrow <= today) == is_kept(before.career(), before.today, card.course, score)
+  }
+}
+
 fn keeps(history: History, course: Course, score: Int) -> Bool {
+  claim result == is_kept(history.career(), history.today, course, score)
+
   round = Worth {
     holes_played: course.holes(),
     differential: differential(course, course.holes(), score - course.par(), history.formula),

@@ -1,0 +1,83 @@
+// Why a real card, in a new replay, does what `keeps` says of its score.
+part of target
+
+spec fn whole_round(course: Course, score: Int, formula: Formula) -> Scored {
+  holes = course.pars.size
+  Scored {
+    holes,
+    differential: rules.differential(course, holes, score - course.pars.sum(), formula),
+  }
+}
+
+spec fn is_kept(career: Career, day: Int, course: Course, score: Int) -> Bool {
+  day >= before_the_calendar
+    and career.held_on(day) is some(today)
+    and career.held_after(day, whole_round(course, score, career.formula)) is some(tomorrow)
+    and tomorrow <= today
+}
+
+spec fn highest_score(course: Course, held: Int?, formula: Formula) -> Int {
+  range_list(0, course.pars.size).sum(hole => rules.hole_cap(course, held, formula, hole))
+}
+
+proof fn whole_card(card: Card, held: Int?, formula: Formula) {
+  spec score = rules.adjusted_score(card, held, formula)
+
+  require not card.scores.has(:not_played)
+
+  claim card.course.pars.size <= score <= highest_score(card.course, held, formula)
+  claim rules.scored(card, held, formula) == whole_round(card.course, score, formula)
+
+  prove rules.holes_played(card) == card.course.pars.size
+  prove rules.par_played(card) == card.course.pars.sum()
+}
+
+spec fn agree_before(a: Career, b: Career, day: Int) -> Bool {
+  a.overrides == b.overrides
+    and a.formula == b.formula
+    and a.cards.filter(card => card.day() < day) == b.cards.filter(card => card.day() < day)
+}
+
+proof fn one_more_card(before: Career, after: Career, card: Card) {
+  spec day = card.day()
+
+  require agree_before(before, after, day), after.cards.filter(each => each.day() == day) == [card]
+
+  claim after.held_on(day + 1)
+    == before.held_after(day, rules.scored(card, before.held_on(day), before.formula))
+
+  past_is_settled(before, after, day, day)
+  lowest_is_settled(before, after, day, day + 1 - before.formula.low_days, day)
+  prove after.cards_on(day) == [card]
+  prove after.ledger_on(day + 1)
+    == before.ledger_after(day, [rules.scored(card, before.held_on(day), before.formula)])
+}
+
+proof fn past_is_settled(a: Career, b: Career, end: Int, day: Int) {
+  require agree_before(a, b, end), day <= end
+  decreases (max(day - before_the_calendar, 0), 0)
+
+  claim a.ledger_on(day) == b.ledger_on(day)
+  claim a.held_on(day) == b.held_on(day)
+
+  if day > before_the_calendar {
+    past_is_settled(a, b, end, day - 1)
+    lowest_is_settled(a, b, end, day - a.formula.low_days, day - 1)
+    filter_keeps_a_day(a.cards, end, day - 1)
+    filter_keeps_a_day(b.cards, end, day - 1)
+    prove a.cards_on(day - 1) == b.cards_on(day - 1)
+    prove a.ledger_on(day) == b.ledger_on(day)
+  }
+}
+
+proof fn lowest_is_settled(a: Career, b: Career, end: Int, first: Int, last: Int) {
+  require agree_before(a, b, end), last <= end
+  decreases (max(last - before_the_calendar, 0), 1)
+
+  claim a.lowest(first, last) == b.lowest(first, last)
+
+  if last > before_the_calendar {
+    past_is_settled(a, b, end, last)
+    lowest_is_settled(a, b, end, first, last - 1)
+  }
+}
