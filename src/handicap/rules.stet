@@ -51,6 +51,11 @@ pub spec fn adjusted_score(card: Card, held: Int?, formula: Formula) -> Int {
     .sum(hole => counts_as(card.scores[hole], hole_cap(card.course, held, formula, hole)))
 }
 
+// The adjusted score of a card that has every hole at its cap.
+pub spec fn highest_score(course: Course, held: Int?, formula: Formula) -> Int {
+  range_list(0, course.pars.size).sum(hole => hole_cap(course, held, formula, hole))
+}
+
 pub spec fn holes_played(card: Card) -> Int { card.scores.count(score => score is not :not_played) }
 
 pub spec fn par_played(card: Card) -> Int {
@@ -77,6 +82,12 @@ pub spec data Scored { holes: Int, differential: Int }
 
 pub spec fn scored(card: Card, held: Int?, formula: Formula) -> Scored {
   Scored { holes: holes_played(card), differential: card_differential(card, held, formula) }
+}
+
+// A round of all the course's holes, with this adjusted score.
+pub spec fn whole_round(course: Course, score: Int, formula: Formula) -> Scored {
+  holes = course.pars.size
+  Scored { holes, differential: differential(course, holes, score - course.pars.sum(), formula) }
 }
 
 // `rounds` are positions in the player's history, and `cuts` is the total that's been taken off.
@@ -260,6 +271,14 @@ pub spec fn Career.held_after(self, day: Int, round: Scored) -> Int? {
   require day >= before_the_calendar
 
   @set_on(day + 1) else @revised_by(day + 1, @ledger_after(day, [round])) else @held_on(day)
+}
+
+// Says that the handicap wouldn't rise, if that day's only round had this adjusted score.
+pub spec fn Career.is_kept(self, day: Int, course: Course, score: Int) -> Bool {
+  day >= before_the_calendar
+    and @held_on(day) is some(today)
+    and @held_after(day, whole_round(course, score, @formula)) is some(tomorrow)
+    and tomorrow <= today
 }
 
 pub spec fn Career.cards_on(self, day: Int) -> [Card] {

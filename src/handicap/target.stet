@@ -1,13 +1,14 @@
 // The score that a player needs next time to keep their handicap from rising.
-part proofs/target
+part proofs/better_scores, proofs/target
 
 import time { Date }
 import ./card { Card, Worth, differential, hole_caps }
-import ./course { Course }
 import ./committee { Overrides }
+import ./course { Course }
 import ./formula { Formula }
 import ./history { History, filter_keeps_a_day, replay }
-import ./rules { Career, Scored }
+import ./rules { Career, Ledger, Scored, highest_score, whole_round }
+import ./tenths { nearest }
 import ./timeline { before_the_calendar }
 
 // Scores are adjusted ones, which are totaled after each hole has been capped.
@@ -30,10 +31,10 @@ pub fn on_course(history: History, course: Course) -> Target {
   claim (result is :no_handicap) == (history.handicap() is none)
   claim match result {
     :at_most(needed) => best <= needed < worst
-      and not is_kept(career, today, course, needed + 1)
-      and every score in best..=needed { is_kept(career, today, course, score) }
-    :any_score => every score in best..=worst { is_kept(career, today, course, score) }
-    :out_of_reach => not is_kept(career, today, course, best)
+      and not career.is_kept(today, course, needed + 1)
+      and every score in best..=needed { career.is_kept(today, course, score) }
+    :any_score => every score in best..=worst { career.is_kept(today, course, score) }
+    :out_of_reach => not career.is_kept(today, course, best)
     :set_by_committee => history.overrides.all.any(each => each.covers(history.today + 1))
     :no_handicap => true
   }
@@ -64,7 +65,7 @@ pub proof fn a_real_card_does_as_told(
 ) {
   spec before = replay(cards, overrides, formula, card.date)
   spec after = replay(later_cards, overrides, formula, next_morning)
-  spec score = card.score(before.handicap(), formula).adjusted_score
+  spec score = rules.adjusted_score(card, before.handicap()?.units, formula)
 
   require next_morning.day_number() == card.day() + 1
   require later_cards.filter(each => each.day() < card.day())
@@ -74,9 +75,9 @@ pub proof fn a_real_card_does_as_told(
 
   claim if before.handicap() is some(today) {
     after.handicap() is some(tomorrow) and match on_course(before, card.course) {
-      :at_most(needed) => if score <= needed + 1 { (tomorrow <= today) == (score <= needed) }
+      :at_most(needed) => (tomorrow <= today) == (score <= needed)
       :any_score => tomorrow <= today
-      :out_of_reach => if score == card.course.holes() { tomorrow > today }
+      :out_of_reach => tomorrow > today
       :set_by_committee => after.career().set_on(after.today) == tomorrow.units
       :no_handicap => false
     }
@@ -86,15 +87,24 @@ pub proof fn a_real_card_does_as_told(
   whole_card(card, before.handicap()?.units, formula)
   prove after.handicap()?.units
     == before.career().held_after(card.day(), whole_round(card.course, score, formula))
+  if on_course(before, card.course) is :at_most(needed) and score > needed {
+    lower_is_no_worse(before.career(), before.today, card.course, needed + 1, score)
+  }
+
+  lower_is_no_worse(before.career(), before.today, card.course, card.course.holes(), score)
+  prove if on_course(before, card.course) is :out_of_reach {
+    not before.career().is_kept(before.today, card.course, score)
+  }
+
   prove before.handicap()?.units == before.career().held_on(card.day())
   prove if before.handicap() is some(today) {
     after.handicap() is some(tomorrow)
-      and (tomorrow <= today) == is_kept(before.career(), before.today, card.course, score)
+      and (tomorrow <= today) == before.career().is_kept(before.today, card.course, score)
   }
 }
 
 fn keeps(history: History, course: Course, score: Int) -> Bool {
-  claim result == is_kept(history.career(), history.today, course, score)
+  claim result == history.career().is_kept(history.today, course, score)
 
   round = Worth {
     holes_played: course.holes(),

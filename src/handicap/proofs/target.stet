@@ -1,25 +1,6 @@
 // Why a real card, in a new replay, does what `keeps` says of its score.
 part of target
 
-spec fn whole_round(course: Course, score: Int, formula: Formula) -> Scored {
-  holes = course.pars.size
-  Scored {
-    holes,
-    differential: rules.differential(course, holes, score - course.pars.sum(), formula),
-  }
-}
-
-spec fn is_kept(career: Career, day: Int, course: Course, score: Int) -> Bool {
-  day >= before_the_calendar
-    and career.held_on(day) is some(today)
-    and career.held_after(day, whole_round(course, score, career.formula)) is some(tomorrow)
-    and tomorrow <= today
-}
-
-spec fn highest_score(course: Course, held: Int?, formula: Formula) -> Int {
-  range_list(0, course.pars.size).sum(hole => rules.hole_cap(course, held, formula, hole))
-}
-
 proof fn whole_card(card: Card, held: Int?, formula: Formula) {
   spec score = rules.adjusted_score(card, held, formula)
 
