@@ -46,6 +46,7 @@ pub fn Club.new(take formula: Formula) -> Club { Club { formula } }
 
 pub fn Club.add_course(edit self, take course: Course) fails Problem {
   claim if fails { identical(self, old self) }
+  claim @formula == old @formula and identical(@players, old @players)
 
   key = key_of(course.name)
   if @courses.has(key) { fail :repeated_course(course.name) }
@@ -57,6 +58,22 @@ pub fn Club.add_course(edit self, take course: Course) fails Problem {
 pub fn Club.add_card(edit self, player: Str, date: Date, course_name: Str, take scores: List<Score>)
     fails Problem {
   claim if fails { identical(self, old self) }
+  claim @formula == old @formula and identical(@courses, old @courses)
+
+  // The card goes after that player's others, and nobody else's are touched.
+  claim if succeeds {
+    @courses.get(unicode.name_key(course_name)) is some(played)
+      and @cards_of(unicode.name_key(player)).last() is some(added)
+      and added.date == date
+      and added.course == played
+      and added.scores == old scores
+      and every other: Text {
+        @overrides_of(other) == (old self).overrides_of(other)
+          and @cards_of(other)
+            == (old self).cards_of(other)
+              + if other == unicode.name_key(player) { [added] } else { [] }
+      }
+  }
 
   key = key_of(player)
   course = @courses.get(key_of(course_name)) else fail :unknown_course(course_name)
@@ -68,11 +85,28 @@ pub fn Club.add_card(edit self, player: Str, date: Date, course_name: Str, take 
 
 pub fn Club.add_override(edit self, player: Str, added: Override) fails Problem {
   claim if fails { identical(self, old self) }
+  claim @formula == old @formula and identical(@courses, old @courses)
+  claim if succeeds {
+    every other: Text {
+      @cards_of(other) == (old self).cards_of(other)
+        and @overrides_of(other)
+          == (old self).overrides_of(other)
+            + if other == unicode.name_key(player) { [added] } else { [] }
+    }
+  }
 
   key = key_of(player)
   var overrides = @players.get(key)?.overrides else Overrides.new()
   overrides.add(added) catch refusal { fail :refused_override(player, added.from, refusal) }
   @players.get_or_insert(key, Player { name: unicode.trim(player) }).overrides = overrides
+}
+
+spec fn Club.cards_of(self, key: Str) -> [Card] {
+  if @players.get(key) is some(found) { found.cards } else { [] }
+}
+
+spec fn Club.overrides_of(self, key: Str) -> [Override] {
+  if @players.get(key) is some(found) { found.overrides.all } else { [] }
 }
 
 fn key_of(name: Str) -> Text fails Problem {
@@ -95,6 +129,13 @@ pub fn Club.player(self, name: Str) -> read Player fails Problem {
 
 // Replays a player's cards up to this morning. Those from that day or later aren't counted.
 pub fn Club.history(self, name: Str, morning: Date) -> History fails Problem {
+  claim if succeeds {
+    result.cards == @cards_of(unicode.name_key(name))
+      and result.overrides.all == @overrides_of(unicode.name_key(name))
+      and result.formula == @formula
+      and result.today == morning.day_number()
+  }
+
   player = @player(name)
   replay(player.cards, player.overrides, @formula, morning)
 }
