@@ -27,7 +27,8 @@ test "names match whatever their case or the space around them" {
   var club = sample_club()
   club.add_card(" Zoë ", date(0), "flat", flat_card(0, 10).scores)
   club.add_card("ZOE\u{308}", date(1), "FLAT ", flat_card(1, 10).scores)
-  expect club.player_names() == ["Zoë"]
+  club.add_override(" Al ", override_of(0, none, 9.0))
+  expect club.player_names() == ["Al", "Zoë"]
   expect club.player("zoë").cards.size == 2
   expect club.add_course(Course { ..flat(), name: "flat" }) fails :repeated_course("flat")
 }

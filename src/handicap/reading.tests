@@ -1,3 +1,5 @@
+import ./formula { Cut, Pick }
+
 const pitch = `{"name":"Pitch","rating":8.5,"slope":90,"pars":[3,3,3],"stroke_indexes":[2,1,3]}`
 
 fn club_json(more: Str = "", course: Str = pitch) -> Text { "\{\"courses\":[{course}]{more}}" }
@@ -18,6 +20,61 @@ test "what a formula leaves out has its default" {
   expect read_club(club_json()).formula == Formula {}
   expect read_club(club_json(`,"formula":{"hard_cap":4,"cuts":[]}`)).formula
     == Formula { hard_cap: 4.0, cuts: [] }
+}
+
+fn formula_from(members: Str) -> Formula {
+  read_club(club_json(",\"formula\":\{{members}}")).formula
+}
+
+// average.tests has the usual picks.
+test "the defaults are those in README.md" {
+  expect Formula {} == Formula {
+    standard_slope: 113,
+    hole_cap: 2,
+    maximum: 54.0,
+    recent: 20,
+    percent: 100,
+    cuts: [Cut { margin: 7.0, cut: 1.0 }, Cut { margin: 10.0, cut: 2.0 }],
+    low_days: 365,
+    soft_cap: 3.0,
+    soft_percent: 50,
+    hard_cap: 5.0,
+  }
+}
+
+test "every setting of a formula is read" {
+  members = """
+    "standard_slope": 120, "hole_cap": 3, "maximum": 36, "recent": 10, "percent": 96,
+    "picks": [\{"results": 3, "best": 1, "adjustment": -2.0}, \{"results": 7, "best": 2}],
+    "cuts": [\{"margin": 6.5, "cut": 0.5}],
+    "low_days": 90, "soft_cap": 1.5, "soft_percent": 25, "hard_cap": 2.5
+    """
+  expect formula_from(members) == Formula {
+    standard_slope: 120,
+    hole_cap: 3,
+    maximum: 36.0,
+    recent: 10,
+    picks: [Pick { results: 3, best: 1, adjustment: -2.0 }, Pick { results: 7, best: 2 }],
+    percent: 96,
+    cuts: [Cut { margin: 6.5, cut: 0.5 }],
+    low_days: 90,
+    soft_cap: 1.5,
+    soft_percent: 25,
+    hard_cap: 2.5,
+  }
+}
+
+test "every row is a card, in the order listed, even if it's a repeat or out of date order" {
+  rows = """
+    date,player,course,scores
+    2026-05-02,Ann,Pitch,1 X 999
+    2026-05-01,Ann,Pitch,3 3 3
+    2026-05-01,Bo,Pitch,5 5 5
+    2026-05-01,Ann,Pitch,3 3 3
+    """
+  cards = with_cards(read_club(club_json()), rows).player("Ann").cards
+  expect cards.map(card => card.date.day) == [2, 1, 1]
+  expect cards[0].scores == [:strokes(1), :picked_up, :strokes(999)]
 }
 
 test "cards are read by their columns' names, as a spreadsheet saves them" {
@@ -54,6 +111,32 @@ test "a course that can't be played is refused" {
   expect course_error("[2,1,3]", "[2,1,1]")
     == `"courses[0]": two holes can't have the same stroke index`
   expect course_error(pitch, "{pitch},{pitch}") == `two courses are called "Pitch"`
+}
+
+// Each row has the ends of a range, and then the numbers just outside it.
+test "a setting is accepted to the ends of its range, and no further" {
+  (name, accepted, refused) = each(
+    ("standard_slope", ["1", "999"], ["0", "1000"]),
+    ("hole_cap", ["0", "999"], ["-1", "1000"]),
+    ("maximum", ["-200", "200"], ["-200.1", "200.1"]),
+    ("percent", ["0", "100"], ["-1", "101"]),
+    ("low_days", ["1", "4000000"], ["0", "4000001"]),
+    ("soft_cap", ["0", "200"], ["-0.1", "200.1"]),
+  )
+  end = each(0, 1)
+  expect formula_error("\"{name}\":{accepted[end]}") == "accepted"
+  expect formula_error("\"{name}\":{refused[end]}").starts_with("\"formula.{name}\": must be")
+}
+
+test "a course's numbers are accepted to the ends of their ranges, and no further" {
+  (usual, accepted, refused) = each(
+    ("8.5", ["1", "200"], ["0.9", "200.1"]),
+    ("[3,3,3]", ["[1,3,3]", "[9,3,3]"], ["[0,3,3]", "[10,3,3]"]),
+    ("[2,1,3]", ["[1,2,3]", "[18,2,3]"], ["[0,2,3]", "[19,2,3]"]),
+  )
+  end = each(0, 1)
+  expect course_error(usual, accepted[end]) == "accepted"
+  expect course_error(usual, refused[end]).contains("must be 1 to ")
 }
 
 test "overlapping overrides are refused" {
