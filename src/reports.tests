@@ -1,7 +1,7 @@
 // The reports of a club whose formula has none of the usual numbers, so that a report can't get by
 // with a default. main.tests has the example club's.
 import ./handicap/committee { Override }
-import ./handicap/formula { Formula, Pick }
+import ./handicap/formula { Cut, Formula, Pick }
 import ./handicap/samples { date, flat, flat_card, heath, override_of }
 
 const unusual = Formula {
@@ -11,6 +11,7 @@ const unusual = Formula {
   picks: [Pick { results: 1, best: 1, adjustment: 0.5 }, Pick { results: 2, best: 2 }],
   percent: 90,
   cuts: [],
+  low_days: 10,
   hard_cap: 4.0,
 }
 
@@ -105,4 +106,69 @@ test "there are no empty tables before a player's first round" {
   note = "\nNot counted yet: 2 cards dated 2026-01-01 or later.\n"
   expect full_history(club, "ann", date(0)) == "History of Ann to the morning of 2026-01-01\n{note}"
   expect show(club, "ann", date(0)).ends_with("The first comes after 1 result.\n{note}")
+}
+
+test "the low goes back as far as the club says" {
+  // 8.4 is last held on day 1.
+  club = club_with([10, 40])
+  expect list(club, date(10)).contains("Ann         12.4  8.4  ")
+  expect list(club, date(11)).contains("Ann         12.4  12.4  ")
+}
+
+test "list counts every player's later cards" {
+  var club = club_with([20, 20])
+  club.add_card("Bo", date(5), "Flat", flat_card(5, 9).scores)
+  expect list(club, date(0)).ends_with("Not counted yet: 3 cards dated 2026-01-01 or later.\n")
+}
+
+test "the committee's reason can't send escapes to the terminal" {
+  club = club_with([], [Override { ..override_of(0, none, 9.0), reason: "a\u{1b}c" }])
+  expect show(club, "Ann", date(0)).contains("set by the committee (a\u{fffd}c).")
+}
+
+// Three sixes are joined around two full rounds, three results earn a cut on the same day, and two
+// short rounds are left waiting.
+fn busy_club() -> Club {
+  var club = Club.new(Formula {
+    picks: [Pick { results: 1, best: 1, adjustment: -0.1 }, Pick { results: 4, best: 2 }],
+    cuts: [Cut { margin: 2.0, cut: 0.3 }, Cut { margin: 9.0, cut: 0.5 }],
+  })
+
+  club.add_course(flat())
+  cards = [
+    flat_card(0, 20),
+    flat_card(1, 3, holes: 6),
+    flat_card(2, 4, holes: 6),
+    flat_card(3, 16),
+    flat_card(3, 10),
+    flat_card(3, 5, holes: 6),
+    flat_card(4, 1, holes: 4),
+    flat_card(5, 2, holes: 5),
+  ]
+  for card in cards { club.add_card("Ann", card.date, "Flat", card.scores) }
+  club
+}
+
+test "show has every round that's joined or waiting, and the total of the cuts" {
+  expect show(busy_club(), "Ann", date(6)).contains("""
+    Round  Date        Course  Holes  Held  Adjusted  Differential   Result  Cuts  Counts as
+        1  2026-01-01  Flat       18  none        92          20.0     20.0   1.1
+        4  2026-01-04  Flat       18  19.9        88          16.0     16.0   1.1
+        5  2026-01-04  Flat       18  19.9        82          10.0     10.0   1.1        8.9
+        2  2026-01-02  Flat        6  19.9        27           3.0   joined
+        3  2026-01-03  Flat        6  19.9        28           4.0   joined
+        6  2026-01-04  Flat        6  19.9        29           5.0     12.0   1.1       10.9
+        7  2026-01-05  Flat        4   9.9        17           1.0  waiting
+        8  2026-01-06  Flat        5   9.9        22           2.0  waiting
+
+    """)
+}
+
+test "history names each cut that was earned, even by a result that doesn't count" {
+  expect full_history(busy_club(), "Ann", date(6)).ends_with("""
+    From        Handicap  Rounds counted  How
+    2026-01-02      19.9  1               best 1 of 1 less 0.1 is 19.9
+    2026-01-05       9.9  5 2+3+6         best 2 of 4 is 9.9; round 5 earned a cut of 0.5; round 2+3+6 earned a cut of 0.3; round 4 earned a cut of 0.3
+
+    """)
 }
