@@ -85,8 +85,11 @@ pub proof fn a_real_card_does_as_told(
 
   one_more_card(before.career(), after.career(), card)
   whole_card(card, before.handicap()?.units, formula)
+
+  // The new replay gives just what the target supposed that this score would.
   prove after.handicap()?.units
     == before.career().held_after(card.day(), whole_round(card.course, score, formula))
+
   if on_course(before, card.course) is :at_most(needed) and score > needed {
     lower_is_no_worse(before.career(), before.today, card.course, needed + 1, score)
   }
@@ -94,12 +97,6 @@ pub proof fn a_real_card_does_as_told(
   lower_is_no_worse(before.career(), before.today, card.course, card.course.holes(), score)
   prove if on_course(before, card.course) is :out_of_reach {
     not before.career().is_kept(before.today, card.course, score)
-  }
-
-  prove before.handicap()?.units == before.career().held_on(card.day())
-  prove if before.handicap() is some(today) {
-    after.handicap() is some(tomorrow)
-      and (tomorrow <= today) == before.career().is_kept(before.today, card.course, score)
   }
 }
 

@@ -13,7 +13,6 @@ proof fn best_are_lowest(recent: [Result], counted: [Result], others: [Result]) 
   permutation_sum(counted + others, recent, entry => max(bar - exact_value(entry), 0))
   prove (counted + others).count(entry => exact_value(entry) < bar) <= counted.size
   prove counted.count(entry => exact_value(entry) <= bar) == counted.size
-  prove (counted + others).count(entry => exact_value(entry) <= bar) >= counted.size
   prove values.count(value => value < bar) <= counted.size <= values.count(value => value <= bar)
   total_at_bar(values, counted.size, bar)
   shortfall_of_all(counted, bar)

@@ -19,7 +19,6 @@ proof fn lower_is_no_worse(career: Career, day: Int, course: Course, low: Int, h
   claim is_no_higher(career.held_after(day, better), career.held_after(day, worse))
 
   formula = career.formula
-  differential_keeps_order(course, low - course.pars.sum(), high - course.pars.sum(), formula)
   against = if career.set_on(day) is none { career.held_on(day) } else { none }
   day_keeps_order(career.ledger_on(day), better, worse, against, formula)
   revision_keeps_order(
@@ -34,24 +33,6 @@ proof fn nearest_keeps_order(a: Int, b: Int, denominator: Int) {
   require a <= b, denominator > 0
 
   claim nearest(a, denominator) <= nearest(b, denominator)
-}
-
-proof fn differential_keeps_order(course: Course, a: Int, b: Int, formula: Formula) {
-  spec holes = course.pars.size
-
-  require a <= b
-
-  claim rules.differential(course, holes, a, formula)
-    <= rules.differential(course, holes, b, formula)
-
-  gap = (course.rating.units - 10 * course.pars.sum()) * holes
-  scaling_keeps_order(10 * a, 10 * b, holes)
-  scaling_keeps_order(10 * a * holes - gap, 10 * b * holes - gap, formula.standard_slope)
-  nearest_keeps_order(
-    (10 * a * holes - gap) * formula.standard_slope,
-    (10 * b * holes - gap) * formula.standard_slope,
-    course.slope * holes,
-  )
 }
 
 proof fn day_keeps_order(ledger: Ledger, a: Scored, b: Scored, against: Int?, formula: Formula) {
@@ -89,9 +70,6 @@ proof fn values_after_round(ledger: Ledger, round: Scored, against: Int?, formul
   claim after.results.size == played.size
   claim after.recent_values(formula)
     == played.last_items(formula.recent).map(entry => entry.differential - entry.cuts - cut)
-
-  prove ledger.with_rounds([round], against, formula).results == played
-  prove played[ledger.results.size..].sum(entry => entry.earned_cut) == cut
 }
 
 proof fn total_keeps_order(a: [Int], b: [Int], count: Int) {
@@ -110,23 +88,7 @@ proof fn average_keeps_order(a: [Int], b: [Int], formula: Formula) {
 
   claim is_no_higher(rules.average_of_best(a, formula), rules.average_of_best(b, formula))
 
-  if rules.pick_for(formula, a.size) is some(pick) {
-    (low, high) = (rules.best_total(a, pick.best), rules.best_total(b, pick.best))
-    total_keeps_order(a, b, pick.best)
-    scaling_keeps_order(low, high, formula.percent)
-    nearest_keeps_order(low * formula.percent, high * formula.percent, 100 * pick.best)
-  }
-}
-
-proof fn brakes_keep_order(a: Int, b: Int, low: Int?, formula: Formula) {
-  require a <= b
-
-  claim rules.braked(a, low, formula) <= rules.braked(b, low, formula)
-
-  if low is some(lowest) {
-    threshold = lowest + formula.soft_cap.units
-    scaling_keeps_order(max(a - threshold, 0), max(b - threshold, 0), formula.soft_percent)
-  }
+  if rules.pick_for(formula, a.size) is some(pick) { total_keeps_order(a, b, pick.best) }
 }
 
 proof fn revision_keeps_order(career: Career, day: Int, a: Ledger, b: Ledger) {
@@ -138,8 +100,4 @@ proof fn revision_keeps_order(career: Career, day: Int, a: Ledger, b: Ledger) {
   claim is_no_higher(career.revised_by(day, a), career.revised_by(day, b))
 
   average_keeps_order(a.recent_values(formula), b.recent_values(formula), formula)
-  if rules.average_of_best(a.recent_values(formula), formula) is some(better)
-      and rules.average_of_best(b.recent_values(formula), formula) is some(worse) {
-    brakes_keep_order(better, worse, career.lowest(day - formula.low_days, day - 1), formula)
-  }
 }

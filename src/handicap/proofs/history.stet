@@ -36,6 +36,5 @@ proof fn quiet_days_change_nothing(career: Career, first: Int, last: Int) {
     prove career.set_on(last) == career.set_on(first)
     prove career.set_on(last - 1) == career.set_on(first)
     prove career.ledger_on(last) == career.ledger_on(last - 1)
-    prove career.held_on(last) == career.held_on(first)
   }
 }

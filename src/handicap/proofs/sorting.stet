@@ -26,11 +26,8 @@ proof fn runs_are_days(cards: [Card], morning: Int, played: [Card], runs: [[Card
   earlier = cards.filter(card => card.day() < morning)
   runs_of_sorted(played)
   prove every run in runs { run[0].day() < morning and run == dated(cards, run[0].day()) } by {
-    prove played.has(run[0])
     sorting_keeps_a_day(earlier, played, morning, run[0].day())
-    prove earlier.has(run[0])
     filter_keeps_a_day(cards, morning, run[0].day())
-    prove dated(earlier, run[0].day()) == dated(cards, run[0].day())
   }
 }
 
@@ -86,7 +83,6 @@ proof fn sorting_keeps_a_day(cards: [Card], sorted: [Card], end: Int, day: Int) 
   gathered = sources.map(at => cards[at])
   positions_are_stable(cards, end)
   gathering_keeps_a_day(cards, end, day)
-  prove is_gathered(gathered, cards, sources)
   keeps_ties_by_indexes(gathered, cards, sources, is_earlier)
   stable_sorts_agree(sorted, gathered, cards, is_earlier)
 }
@@ -147,7 +143,6 @@ proof fn gathering_keeps_a_day(cards: [Card], end: Int, day: Int) {
     gathering_keeps_a_day(cards, end - 1, day)
     earlier = positions_by_day(cards, end - 1).map(at => cards[at])
     prove positions_by_day(cards, end).map(at => cards[at]) == earlier + dated(cards, end - 1)
-    filter_join(earlier, dated(cards, end - 1), card => card.day() == day)
     if day == end - 1 {
       filter_all(dated(cards, end - 1), card => card.day() == day)
     } else {

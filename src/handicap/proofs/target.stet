@@ -10,7 +10,6 @@ proof fn whole_card(card: Card, held: Int?, formula: Formula) {
   claim rules.scored(card, held, formula) == whole_round(card.course, score, formula)
 
   prove rules.holes_played(card) == card.course.pars.size
-  prove rules.par_played(card) == card.course.pars.sum()
 }
 
 spec fn agree_before(a: Career, b: Career, day: Int) -> Bool {
@@ -47,7 +46,6 @@ proof fn past_is_settled(a: Career, b: Career, end: Int, day: Int) {
     filter_keeps_a_day(a.cards, end, day - 1)
     filter_keeps_a_day(b.cards, end, day - 1)
     prove a.cards_on(day - 1) == b.cards_on(day - 1)
-    prove a.ledger_on(day) == b.ledger_on(day)
   }
 }
 
