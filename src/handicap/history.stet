@@ -47,6 +47,9 @@ pub type History {
   }
   // The record, whose own claim is that it has each round just once, has seen all of the rounds.
   claim @record.rounds_seen == @rounds.size and @record.fits(@formula)
+  // A result's positions lead to the cards that it came from.
+  claim @rounds.map(round => round.card)
+    == career_of(@cards, @overrides, @formula).cards_before(@today)
   // Every round was judged by the handicap that was held on the morning of its day.
   claim every round in @rounds {
     round.card.day() < @today

@@ -285,6 +285,14 @@ pub spec fn Career.cards_on(self, day: Int) -> [Card] {
   @cards.filter(card => card.date.day_number() == day)
 }
 
+// Returns the cards in the order that they were played. A result names its rounds by position here.
+pub spec fn Career.cards_before(self, day: Int) -> [Card] {
+  decreases max(day - before_the_calendar, 0)
+
+  if day <= before_the_calendar { return [] }
+  @cards_before(day - 1) + @cards_on(day - 1)
+}
+
 // Returns the lowest handicap that was held on the mornings from `first` through `last`.
 pub spec fn Career.lowest(self, first: Int, last: Int) -> Int? {
   decreases (max(last - before_the_calendar, 0), 3)

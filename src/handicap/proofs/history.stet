@@ -24,6 +24,7 @@ proof fn quiet_days_change_nothing(career: Career, first: Int, last: Int) {
 
   decreases last - first
 
+  claim career.cards_before(last) == career.cards_before(first)
   claim career.ledger_on(last) == career.ledger_on(first)
   claim every day in first..=last { career.held_on(day) == career.held_on(first) }
   claim every day in first + 1..=last {
