@@ -93,24 +93,36 @@ text, or which you can fill by `add_course`, `add_card` and `add_override`.
     }
 
 ## What's proved, and what's tested
-These are proved for every replay that returns, whatever the formula, cards and overrides:
+[rules.stet](src/handicap/rules.stet) states the seven steps above, a day at a time, apart from the
+code. These are proved for every replay that returns, whatever the formula, cards and overrides:
+- **Every morning's handicap is exactly the one that those steps give.** So each playing handicap,
+  differential, joined result, average and soft cap is rounded once, by the one rule.
 - On a day with no override, a handicap is at most `hard_cap` above each one that was held on the
   `low_days` mornings before.
 - On a day with an override, the handicap is the committee's.
 - Every card dated before the morning asked for is scored once, by the handicap held on the morning
-  that it was played.
+  that it was played. One day's cards count in the order given.
+- A hole counts as the lower of the strokes taken and its cap, or as its cap if it was picked up. The
+  cap is its par, its strokes and `hole_cap`, and at least 1.
+- Every round is in just one result, or is waiting for one. The recent results are the latest.
+- A new result brings a revision next morning, unless that day has an override or there are too few
+  results. It's the braked average of the best recent results, and it lists just those as counting.
+  A brake never raises a handicap.
+- **A target is true of a real card.** If a player's only card that day has all of the course's holes,
+  then the next morning's replay raises their handicap just when its adjusted score is above the
+  target. With "any score" it never rises, and with "no score is low enough" it always does. A target
+  says nothing about a day with two rounds, or a card with holes left out.
+- A `Club` replays just the cards and overrides that it accepted under that player's name.
 
-These are proved of single steps:
-- The rounding function follows the rule above.
-- A hole counts as the lower of the strokes taken and its cap. The size of the cap is only tested.
-- No recent result that's left out is better than one that counts, and the average is of those that
-  count. Which results are recent, and which pick applies, is only tested.
-- Joining a round neither drops nor repeats it, or any round that was waiting.
-- A brake never raises a handicap.
-- By the replay's own step, every score up to a target keeps the handicap, and the next one doesn't.
-  That a real card with that score does the same is only tested.
+These are only tested:
+- That rules.stet says what this page does. The code is also compared with worked examples, and with a
+  separate plain model on made-up seasons, morning by morning.
+- The defaults, including every row of the usual picks.
+- Which brake a revision names, and which of two equal results is shown as counting.
+- That a club accepts good cards and overrides, and which spellings are the same name.
+- Reading the files, printing the reports and the command itself. The proofs start at a `Club` and
+  stop at a `History` or a `Target`.
 
-The rest is only tested: the arithmetic of differentials, cuts and the soft cap, when a revision is
-due, finding a player's cards, reading files and printing reports. Made-up seasons are compared with
-a separate plain model, morning by morning. Numbers are checked against their ranges as they're read,
-and overflow and indexes are checked at run time. A million cards take about 2 seconds and 500 MB.
+Numbers are checked against their ranges as they're read. Overflow and indexes are checked at run
+time, and it isn't proved that a replay always returns. A million cards take about 2 seconds and
+500 MB.
