@@ -47,6 +47,17 @@ pub fn Club.new(take formula: Formula) -> Club { Club { formula } }
 pub fn Club.add_course(edit self, take course: Course) fails Problem {
   claim if fails { identical(self, old self) }
   claim @formula == old @formula and identical(@players, old @players)
+  claim if succeeds {
+    added = old course
+    not (old @courses).has(unicode.name_key(added.name)) and every other: Text {
+      @courses.get(other)
+        == if other == unicode.name_key(added.name) {
+          Frozen.of(added)
+        } else {
+          (old @courses).get(other)
+        }
+    }
+  }
 
   key = key_of(course.name)
   if @courses.has(key) { fail :repeated_course(course.name) }
