@@ -42,6 +42,7 @@ pub fn hole_caps(course: Course, held: Tenths?, formula: Formula) -> List<Int> {
   claim result.size == course.pars.size
   claim every cap in result { cap >= 1 }
   claim every hole, cap in result { cap == rules.hole_cap(course, held?.units, formula, hole) }
+  claim result.sum() == rules.highest_score(course, held?.units, formula)
 
   playing_handicap = course.playing_handicap(held else formula.maximum, formula.standard_slope)
   List.filled_by(course.pars.size, hole => {

@@ -45,6 +45,8 @@ pub fn on_course(history: History, course: Course) -> Target {
   // Each score goes through the replay's own step, so the target allows for the result that drops
   // out, a waiting partial round, a cut and the brakes.
   for score in course.holes()..=hole_caps(course, history.handicap(), history.formula).sum() {
+    invariant every lower in best..score { career.is_kept(today, course, lower) }
+
     if not keeps(history, course, score) {
       return if score == course.holes() { :out_of_reach } else { :at_most(score - 1) }
     }
