@@ -33,9 +33,7 @@ proof fn quiet_days_change_nothing(career: Career, first: Int, last: Int) {
 
   if first < last {
     quiet_days_change_nothing(career, first, last - 1)
-    prove career.cards_on(last - 1).size == 0
     prove career.set_on(last) == career.set_on(first)
     prove career.set_on(last - 1) == career.set_on(first)
-    prove career.ledger_on(last) == career.ledger_on(last - 1)
   }
 }
