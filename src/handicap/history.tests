@@ -106,6 +106,14 @@ test "good rounds under a generous override don't pile up cuts" {
   expect history.handicaps() == [(0, 28.0), (30, 12.0)]
 }
 
+test "good rounds off a generous starting handicap don't pile up cuts" {
+  cards = List.filled_by(3, week => flat_card(1 + 7 * week, 12))
+  history = replay(cards, overrides_of([override_of(0, 0, 28.0)]), Formula {}, date(30))
+
+  // The best of three results, less 2.0.
+  expect history.handicaps() == [(0, 28.0), (1, 28.0), (16, 10.0)]
+}
+
 test "the ends of every range can be replayed together" {
   course = Course {
     ..flat(),
