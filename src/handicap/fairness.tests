@@ -1,8 +1,10 @@
 // What would be unfair to a golfer, however the formula works, tried on made-up seasons.
 import sim
 import ./card { Card, hole_caps }
+import ./committee { Overrides }
 import ./course { Course }
-import ./samples { card_of, date }
+import ./formula { Formula, Handicap }
+import ./samples { card_of, date, flat_card, override_of }
 import ./seasons { Season, courses, season_days, season_from }
 import ./target
 import ./tenths { Tenths }
@@ -70,6 +72,28 @@ test "later golf never rewrites an earlier handicap" (seed: u32, day: TestDay) {
   now = season.on(season_days)
   expect now.timeline.revisions.filter(revision => revision.day <= then.today)
     == then.timeline.revisions
+}
+
+type Few = Int where 0 <= it <= 5
+type OverPar = Int where 0 <= it <= 18
+
+// Each of `figures` is an override: the days before it, how many more it lasts, and its handicap.
+test "whatever the committee sets, a golfer who always plays the same is never cut" (
+  over_par: OverPar,
+  days_apart: Few,
+  figures: List<(Few, Few, Handicap)>,
+) {
+  var overrides = Overrides.new(), next_day = 0
+  for (gap, more_days, handicap) in figures {
+    overrides.add(override_of(next_day + gap, next_day + gap + more_days, handicap))
+    next_day += gap + more_days + 1
+  }
+
+  // No hole is capped, so every round is worth the same.
+  formula = Formula { hole_cap: 999 }
+  cards = List.filled_by(20, at => flat_card(5 + at * days_apart, over_par))
+  record = Season { formula, cards, overrides }.on(101).record
+  expect record.recent.map(entry => entry.value()) == List.filled(20, Tenths(over_par))
 }
 
 test "every round is in just one result, or is waiting for one" (seed: u32) {
