@@ -6,8 +6,9 @@
   set that. To keep an injured player higher for longer, the committee lets the override run on.
 - **Does the cap apply to a newcomer?** The World Handicap System waits for 20 scores. The spec says
   "never", so here it applies from the first handicap.
-- **Is an exceptional score cut during an override?** Here it isn't, though the result counts. The
-  handicap can't respond while it's fixed, so every good round would earn one more cut.
+- **Is an exceptional score cut while the player holds the committee's figure?** Here it isn't,
+  though the result counts. That covers an override, and a starting handicap that carries on after
+  one. The handicap can't respond while it's fixed, so every good round would earn one more cut.
 - **What is a partial round?** Here it's any card with fewer than 18 holes played. No score is made
   up for the other holes, so a card of 17 holes waits for another partial round, however long.
 

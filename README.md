@@ -54,7 +54,8 @@ and -1.25 becomes -1.2. The defaults are in parentheses.
 4. **Results.** A round of 18 holes is a result. Shorter ones wait until they add up to 18 holes or
    more, and then their total differential × 18 ÷ holes, rounded, is one result.
 5. **Cuts.** A result that beats the morning's handicap by a `margin` in `cuts` takes that entry's
-   `cut` off every recent result (1.0 for a margin of 7.0, and 2.0 for 10.0).
+   `cut` off every recent result (1.0 for a margin of 7.0, and 2.0 for 10.0). No cut is earned
+   against a handicap that came from the committee.
 6. **Average.** Of the `recent` (20) latest results, `picks` says how many of the best are averaged,
    and what's then added (the table below). The average is taken at `percent` (100), and rounded.
 7. **Brakes.** The recent low is the lowest handicap held on the last `low_days` (365) mornings. Of a

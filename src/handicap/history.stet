@@ -213,9 +213,11 @@ fn History.outcome_of(self, rounds: [Worth]) -> (Record, Revision?) {
   claim result.0.fits(@formula) and result.0.rounds_seen == @record.rounds_seen + rounds.size
   claim @follows_rules(result.1, result.0.ledger()) and @keeps_cap(result.1)
 
-  // A handicap that the committee has fixed can't respond to a cut, so each good round would earn
-  // another.
-  cut_against = if @overrides.in_force(@today) is none { @handicap() } else { none }
+  // The committee's figure can't respond to a cut, so each good round would earn another. That goes
+  // for one that's carried on for lack of results, too.
+  is_from_results =
+    @overrides.in_force(@today) is none and @formula.pick_for(@record.recent.size) is not none
+  cut_against = if is_from_results { @handicap() } else { none }
 
   var record = copy @record
   has_new_result = record.add_day(rounds, cut_against, @formula)

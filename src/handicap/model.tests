@@ -86,7 +86,8 @@ fn model_mornings(season: Season, last_day: Int) -> List<Int?> {
     }
 
     var cuts = 0
-    if held is some(handicap) and set_on(season, day) is none {
+    had_enough = model_average(results[..results_before], formula) is not none
+    if held is some(handicap) and set_on(season, day) is none and had_enough {
       for differential in results[results_before..] {
         var largest = 0
         for rule in formula.cuts {

@@ -257,13 +257,20 @@ pub spec fn Career.ledger_on(self, day: Int) -> Ledger {
   @ledger_after(day - 1, @cards_on(day - 1).map(card => scored(card, held, @formula)))
 }
 
-// Returns the results that playing these rounds on `day` would leave. Cuts are earned against that
-// morning's handicap, unless it's the committee's.
+// Returns the results that playing these rounds on `day` would leave.
 pub spec fn Career.ledger_after(self, day: Int, rounds: [Scored]) -> Ledger {
+  decreases (max(day - before_the_calendar, 0), 4)
+
+  @ledger_on(day).after_day(rounds, @cut_against(day), @formula)
+}
+
+// Cuts are earned against the morning's handicap, unless it's the committee's. It's theirs during
+// an override, and after one for as long as there are too few results.
+pub spec fn Career.cut_against(self, day: Int) -> Int? {
   decreases (max(day - before_the_calendar, 0), 3)
 
-  cut_against = if @set_on(day) is none { @held_on(day) } else { none }
-  @ledger_on(day).after_day(rounds, cut_against, @formula)
+  has_too_few = pick_for(@formula, @ledger_on(day).recent(@formula).size) is none
+  if @set_on(day) is not none or has_too_few { none } else { @held_on(day) }
 }
 
 // Returns the handicap on the morning after `day`, if this were that day's only round.

@@ -18,9 +18,7 @@ proof fn lower_is_no_worse(career: Career, day: Int, course: Course, low: Int, h
 
   claim is_no_higher(career.held_after(day, better), career.held_after(day, worse))
 
-  formula = career.formula
-  against = if career.set_on(day) is none { career.held_on(day) } else { none }
-  day_keeps_order(career.ledger_on(day), better, worse, against, formula)
+  day_keeps_order(career.ledger_on(day), better, worse, career.cut_against(day), career.formula)
   revision_keeps_order(
     career,
     day + 1,
