@@ -1,7 +1,7 @@
 // The reports of a club whose formula has none of the usual numbers, so that a report can't get by
 // with a default. main.tests has the example club's.
 import ./handicap/committee { Override }
-import ./handicap/formula { Cut, Formula, Pick }
+import ./handicap/formula { Count, Cut, Formula, Pick }
 import ./handicap/samples { date, flat, flat_card, heath, override_of }
 
 const unusual = Formula {
@@ -171,4 +171,30 @@ test "history names each cut that was earned, even by a result that doesn't coun
     2026-01-05       9.9  5 2+3+6         best 2 of 4 is 9.9; round 5 earned a cut of 0.5; round 2+3+6 earned a cut of 0.3; round 4 earned a cut of 0.3
 
     """)
+}
+
+// Ann plays Flat twice on day 1, off 20.0. Her first round earns a cut.
+fn club_with_a_cut(recent: Count) -> Club {
+  var club = Club.new(Formula { recent, picks: [Pick { results: 1, best: 1 }] })
+  club.add_course(flat())
+  for card in [flat_card(0, 20), flat_card(1, 8), flat_card(1, 20)] {
+    club.add_card("Ann", card.date, "Flat", card.scores)
+  }
+
+  club
+}
+
+test "history names a cut that's earned on the eve of an override" {
+  var club = club_with_a_cut(20)
+  club.add_override("Ann", override_of(2, 4, 15.0))
+  expect full_history(club, "Ann", date(9)).ends_with("""
+    2026-01-03      15.0                  set by the committee; round 2 earned a cut of 2.0
+    2026-01-06       6.0  2               best 1 of 3 is 6.0
+
+    """)
+}
+
+test "history names a cut whose result drops out the same day" {
+  expect full_history(club_with_a_cut(1), "Ann", date(9))
+    .ends_with("18.0  3               best 1 of 1 is 18.0; round 2 earned a cut of 2.0\n")
 }
