@@ -1,8 +1,10 @@
 // The reports of a club whose formula has none of the usual numbers, so that a report can't get by
 // with a default. main.tests has the example club's.
-import ./handicap/committee { Override }
+import ./handicap/committee { Override, Overrides }
 import ./handicap/formula { Count, Cut, Formula, Pick }
+import ./handicap/model { modeled }
 import ./handicap/samples { date, flat, flat_card, heath, override_of }
+import ./handicap/seasons { Season, courses, season_days, season_from }
 
 const unusual = Formula {
   standard_slope: 100,
@@ -197,4 +199,39 @@ test "history names a cut that's earned on the eve of an override" {
 test "history names a cut whose result drops out the same day" {
   expect full_history(club_with_a_cut(1), "Ann", date(9))
     .ends_with("18.0  3               best 1 of 1 is 18.0; round 2 earned a cut of 2.0\n")
+}
+
+// Makes cuts easy to earn, and has every card played on one of four days, so that some results drop
+// out at once. Overrides start on the morning after one of those days, and on another.
+fn crowded(take season: Season) -> Season {
+  season.formula.cuts.push(Cut { margin: 0.0, cut: 0.1 })
+  for at, edit card in season.cards { card.date = date(at % 4 * 10) }
+  season.overrides = Overrides.new()
+  for first in [11, 20] { season.overrides.add(override_of(first, first + 1, 30.0)) }
+  season
+}
+
+test "history names just the cuts that were earned, each on the morning after" (seed: u32) {
+  season = if each(true, false) { crowded(season_from(seed)) } else { season_from(seed) }
+  if season.cards.is_empty() { return }
+
+  var club = Club.new(season.formula)
+  for course in courses() { club.add_course(course) }
+  for card in season.cards {
+    club.add_card("Ann", card.date, card.course.name, card.scores)
+  }
+
+  for each in season.overrides.all { club.add_override("Ann", each) }
+
+  var named = List<Text>()
+  for line in full_history(club, "Ann", date(season_days)).lines() {
+    for remark in line.split(';').list()[1..] { named.push("{line.cut(' ').0}{remark}") }
+  }
+
+  earned = modeled(season, season_days).cuts.map(cut => {
+    rounds = cut.rounds.map(round => "{round}").join("+")
+    "{date(cut.day + 1)} round {rounds} earned a cut of {Tenths.units(cut.tenths)}"
+  })
+
+  expect named.sorted() == earned.sorted()
 }

@@ -60,26 +60,36 @@ fn set_on(season: Season, day: Int) -> Int? {
   none
 }
 
-// Returns the handicap on each morning, from day 0 through `last_day`.
-fn model_mornings(season: Season, last_day: Int) -> List<Int?> {
+// `rounds` are numbered from 1.
+pub data ModelCut { day: Int, rounds: List<Int>, tenths: Int }
+
+// The handicap on each morning from day 0 on, and the cuts that were earned.
+pub data Modeled { mornings: List<Int?>, cuts: List<ModelCut> }
+
+pub fn modeled(season: Season, last_day: Int) -> Modeled {
   formula = season.formula
   var mornings: List<Int?> = [set_on(season, 0)]
   var results = List<Int>(), part_holes = 0, part_total = 0
+  var round = 0, part_rounds = List<Int>(), rounds_of = List<List<Int>>(), earned = List<ModelCut>()
   for day in 0..last_day {
     held = mornings[day]
     results_before = results.size
     for card in season.cards.filter(each => each.date == date(day)) {
+      round += 1
       differential = model_differential(card, held else formula.maximum.units, formula)
       holes = card.scores.count(score => score != :not_played)
       if holes == 18 {
         results.push(differential)
+        rounds_of.push([round])
         continue
       }
 
+      part_rounds.push(round)
       part_holes += holes
       part_total += differential
       if part_holes >= 18 {
         results.push(nearest(part_total * 18, part_holes))
+        rounds_of.push(replace(edit part_rounds, []))
         part_holes = 0
         part_total = 0
       }
@@ -88,13 +98,16 @@ fn model_mornings(season: Season, last_day: Int) -> List<Int?> {
     var cuts = 0
     had_enough = model_average(results[..results_before], formula) is not none
     if held is some(handicap) and set_on(season, day) is none and had_enough {
-      for differential in results[results_before..] {
+      for at in results_before..results.size {
         var largest = 0
         for rule in formula.cuts {
-          if differential + rule.margin.units <= handicap { largest = max(largest, rule.cut.units) }
+          if results[at] + rule.margin.units <= handicap { largest = max(largest, rule.cut.units) }
         }
 
         cuts += largest
+        if largest > 0 {
+          earned.push(ModelCut { day, rounds: rounds_of[at], tenths: largest })
+        }
       }
     }
 
@@ -110,7 +123,7 @@ fn model_mornings(season: Season, last_day: Int) -> List<Int?> {
     mornings.push(set_on(season, day + 1) else next)
   }
 
-  mornings
+  Modeled { mornings, cuts: earned }
 }
 
 test "every morning's handicap matches the model's" (seed: u32) {
@@ -119,7 +132,7 @@ test "every morning's handicap matches the model's" (seed: u32) {
   history = season.on(last_day)
   actual =
     List.filled_by(last_day + 1, day => history.timeline.held_on(date(day).day_number())?.units)
-  expect actual == model_mornings(season, last_day)
+  expect actual == modeled(season, last_day).mornings
 }
 
 test "the made-up seasons reach every kind of revision" {
