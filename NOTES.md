@@ -33,8 +33,7 @@
   the last of them, and it's that morning's handicap that it has to beat for a cut.
 - A result earns only the largest cut that it qualifies for. Cuts from several results add up, and
   they cover all of that day's results, but no later ones.
-- `history` names a cut beside the next morning's revision. So it leaves out one that's earned on the
-  eve of an override, or by a result that drops out the same day, though that cut still applies.
+- `history` names each cut beside the next morning's handicap, even if that's the committee's.
 - Of two equal results, the newer is shown as counting.
 - An override may pass the maximum. Two for one player can't share a day.
 - If an override ends before there are enough results, its handicap carries on, within the brakes.

@@ -119,7 +119,7 @@ These are only tested:
 - That rules.stet says what this page does. The code is also compared with worked examples, and with a
   separate plain model on made-up seasons, morning by morning.
 - The defaults, including every row of the usual picks.
-- Which brake a revision names, and which of two equal results is shown as counting.
+- Which brake and which cuts a revision names, and which of two equal results is shown as counting.
 - That a club accepts good cards and overrides, and which spellings are the same name.
 - Reading the files, printing the reports and the command itself. The proofs start at a `Club` and
   stop at a `History` or a `Target`.

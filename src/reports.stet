@@ -74,7 +74,7 @@ pub fn full_history(club: Club, name: Str, morning: Date) -> Text {
 
   var rows: List<List<Text>> = [["From", "Handicap", "Rounds counted", "How"]]
   for revision in history.timeline.revisions {
-    how = basis_text(revision.basis, history.formula.percent) + new_cuts_text(history, revision)
+    how = basis_text(revision.basis, history.formula.percent) + new_cuts_text(revision)
     rows.push(["{revision.date()}", "{revision.handicap}", counted_rounds(revision.basis), how])
   }
 
@@ -94,17 +94,10 @@ fn counted_rounds(basis: Basis) -> Text {
 }
 
 // Names the cuts that were earned on the day before a revision.
-fn new_cuts_text(history: History, revision: Revision) -> Text {
-  :results(average, _) = revision.basis else return ""
-  var out = ""
-  for entry in average.counted + average.others {
-    if entry.earned_cut > 0
-        and history.rounds[entry.completed_by()].card.day() + 1 == revision.day {
-      out.add("; round {round_numbers(entry)} earned a cut of {entry.earned_cut}")
-    }
-  }
-
-  out
+fn new_cuts_text(revision: Revision) -> Text {
+  revision.exceptional
+    .map(entry => "; round {round_numbers(entry)} earned a cut of {entry.earned_cut}")
+    .join("")
 }
 
 fn basis_text(basis: Basis, percent: Int) -> Text {

@@ -170,7 +170,7 @@ test "history names each cut that was earned, even by a result that doesn't coun
   expect full_history(busy_club(), "Ann", date(6)).ends_with("""
     From        Handicap  Rounds counted  How
     2026-01-02      19.9  1               best 1 of 1 less 0.1 is 19.9
-    2026-01-05       9.9  5 2+3+6         best 2 of 4 is 9.9; round 5 earned a cut of 0.5; round 2+3+6 earned a cut of 0.3; round 4 earned a cut of 0.3
+    2026-01-05       9.9  5 2+3+6         best 2 of 4 is 9.9; round 4 earned a cut of 0.3; round 5 earned a cut of 0.5; round 2+3+6 earned a cut of 0.3
 
     """)
 }
@@ -233,5 +233,5 @@ test "history names just the cuts that were earned, each on the morning after" (
     "{date(cut.day + 1)} round {rounds} earned a cut of {Tenths.units(cut.tenths)}"
   })
 
-  expect named.sorted() == earned.sorted()
+  expect named == earned
 }

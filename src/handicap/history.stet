@@ -7,7 +7,7 @@ import ./card { Card, Round, Worth, exact_worth }
 import ./committee { Overrides }
 import ./formula { Formula }
 import ./limits
-import ./record { Record, exact_result, exact_value }
+import ./record { Record, Result, exact_result, exact_value }
 import ./rules { Career, Ledger }
 import ./tenths { Tenths }
 import ./timeline { Basis, Day, Limits, Revision, Timeline, before_the_calendar }
@@ -220,14 +220,14 @@ fn History.outcome_of(self, rounds: [Worth]) -> (Record, Revision?) {
   cut_against = if is_from_results { @handicap() } else { none }
 
   var record = copy @record
-  has_new_result = record.add_day(rounds, cut_against, @formula)
-  revision = @tomorrows_revision(record, has_new_result)
+  new_results = record.add_day(rounds, cut_against, @formula)
+  revision = @tomorrows_revision(record, new_results)
   (record, revision)
 }
 
-fn History.tomorrows_revision(self, record: Record, has_new_result: Bool) -> Revision? {
+fn History.tomorrows_revision(self, record: Record, new_results: [Result]) -> Revision? {
   proved require record.fits(@formula)
-  proved require has_new_result == (record.ledger().results.size > @record.ledger().results.size)
+  proved require new_results.size == record.ledger().results.size - @record.ledger().results.size
 
   claim @follows_rules(result, record.ledger())
   claim @keeps_cap(result)
@@ -236,13 +236,14 @@ fn History.tomorrows_revision(self, record: Record, has_new_result: Bool) -> Rev
   prove record.recent.map(exact_value) == record.ledger().recent_values(@formula)
 
   day = @today + 1
+  exceptional = new_results.filter(entry => entry.earned_cut > 0)
   if @overrides.in_force(day) is some(set) {
     if set.first_day() < day { return none }
-    return Revision { day, handicap: set.handicap, basis: :committee(set.reason) }
+    return Revision { day, handicap: set.handicap, basis: :committee(set.reason), exceptional }
   }
 
   ending = @overrides.in_force(@today)
-  if not has_new_result and ending is none { return none }
+  if new_results.is_empty() and ending is none { return none }
 
   best = average.of_best(record.recent, @formula)
   proposed = try (best?.value else ending?.handicap)
@@ -250,7 +251,7 @@ fn History.tomorrows_revision(self, record: Record, has_new_result: Bool) -> Rev
   limited = limits.apply(proposed, low, @formula)
   applied = Limits { low, brake: limited.brake }
   basis: Basis = if best is some(found) { :results(found, applied) } else { :carried(applied) }
-  Revision { day, handicap: limited.handicap, basis }
+  Revision { day, handicap: limited.handicap, basis, exceptional }
 }
 
 // Says that this is the revision, if any, that's due tomorrow if today's golf leaves `ledger`.

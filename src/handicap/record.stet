@@ -117,22 +117,28 @@ pub spec fn Record.fits(self, formula: Formula) -> Bool {
 pub fn Record.new() -> Record { Record {} }
 
 // Adds one day's rounds, in the order that they were played. A result is exceptional if it's far
-// enough below `cut_against`, and none is if that's none. Returns whether there's a new result.
-pub fn Record.add_day(edit self, rounds: [Worth], cut_against: Tenths?, formula: Formula) -> Bool {
+// enough below `cut_against`, and none is if that's none. Returns the new results, as they were
+// before the day's cuts, including any that have already dropped out.
+pub fn Record.add_day(
+  edit self,
+  rounds: [Worth],
+  cut_against: Tenths?,
+  formula: Formula,
+) -> List<Result> {
   proved require @fits(formula)
 
   claim @fits(formula)
   claim @ledger()
     == (old self).ledger().after_day(rounds.map(exact_worth), cut_against?.units, formula)
-  claim result == (@ledger().results.size > (old self).ledger().results.size)
+  claim result.size == @ledger().results.size - (old self).ledger().results.size
   claim @rounds_seen == old @rounds_seen + rounds.size
 
   spec before = @ledger()
-  var has_new_result = false, cuts = Tenths(0)
+  first_new = @recent.size
+  var cuts = Tenths(0)
   for at, round in rounds {
     invariant @dropped == old @dropped and @rounds_seen == old @rounds_seen + at
     invariant @recent.size >= old @recent.size
-      and has_new_result == (@recent.size > old @recent.size)
     invariant cuts.units == @recent[old @recent.size..].sum(entry => entry.earned_cut.units)
     invariant ledger_of(@dropped + @recent, @waiting, @rounds_seen)
       == before.with_rounds(rounds[..at].map(exact_worth), cut_against?.units, formula)
@@ -145,11 +151,12 @@ pub fn Record.add_day(edit self, rounds: [Worth], cut_against: Tenths?, formula:
       earned_cut = cut_against.map(held => formula.cut_for(completed.differential, held)) else 0.0
       @recent.push(Result { ..completed, earned_cut })
       cuts += earned_cut
-      has_new_result = true
     }
 
     @rounds_seen += 1
   }
+
+  new_results = copy @recent[first_new..]
 
   spec all = @dropped + @recent
   if @recent.size > formula.recent {
@@ -162,5 +169,5 @@ pub fn Record.add_day(edit self, rounds: [Worth], cut_against: Tenths?, formula:
   // This waits for the end of the day, so that it covers the rounds after the exceptional one too.
   for edit entry in @recent { entry.cuts += cuts }
 
-  has_new_result
+  new_results
 }

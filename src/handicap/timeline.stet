@@ -2,6 +2,7 @@
 import time { Date }
 import ./average { Average }
 import ./limits { Brake }
+import ./record { Result }
 import ./tenths { Tenths }
 
 // Days are counted from 1970, as by `Date.day_number`.
@@ -10,7 +11,13 @@ pub type Day = Int
 pub const before_the_calendar: Day = Date { year: 0, month: 1, day: 1 }.day_number() - 1
 
 // A handicap, which is held from the morning of `day` until the next revision.
-pub data Revision { day: Day, handicap: Tenths, basis: Basis }
+pub data Revision {
+  day: Day,
+  handicap: Tenths,
+  basis: Basis,
+  // The results that earned a cut on the day before, in the order that they were completed.
+  exceptional: List<Result> = [],
+}
 
 pub fn Revision.date(self) -> Date { Date.from_day_number(@day) }
 
