@@ -85,6 +85,11 @@ test "cards are read by their columns' names, as a spreadsheet saves them" {
   expect card.scores == [:strokes(4), :picked_up, :not_played]
 }
 
+test "extra columns are ignored, even if two have the same name" {
+  text = "date,player,Signed,course,scores,Signed\n2026-05-01,Ann,AL,Pitch,4 4 4,BK\n"
+  expect cards_error(text) == "accepted"
+}
+
 fn formula_error(members: Str) -> Text { club_error(club_json(",\"formula\":\{{members}}")) }
 
 test "a formula that can't work is refused" {
