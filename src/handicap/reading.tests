@@ -90,6 +90,28 @@ test "extra columns are ignored, even if two have the same name" {
   expect cards_error(text) == "accepted"
 }
 
+const extra_names: List<Text> = ["", " ", "note", "Note ", "player 2", "score", "\"a,b\""]
+
+// Each of `extras` chooses a column's place and its name.
+test "no extra column changes a card, whatever its name or place" (extras: List<(u8, u8)>) {
+  var names: List<Text> = ["date", "player", "course", "scores"]
+  var cells: List<Text> = ["2026-05-01", "Ann", "Pitch", "4 x -"]
+  plain = with_cards(read_club(club_json()), "{names.join(",")}\n{cells.join(",")}")
+  for (place, name) in extras {
+    at = Int(place) % (names.size + 1)
+    names.insert(at, extra_names[Int(name) % extra_names.size])
+    cells.insert(at, "3 3 3")
+  }
+
+  wider = with_cards(read_club(club_json()), "{names.join(",")}\n{cells.join(",")}")
+  expect wider.player("Ann") == plain.player("Ann")
+}
+
+test "a column that's needed can't be given twice" {
+  expect cards_error("date,player,course,scores,{each("date", "Player", " course", "SCORES")}\n")
+    .starts_with("two columns have the same name")
+}
+
 fn formula_error(members: Str) -> Text { club_error(club_json(",\"formula\":\{{members}}")) }
 
 test "a formula that can't work is refused" {
