@@ -27,9 +27,6 @@ data OverrideEntry {
 
 ClubFile is Json
 
-data CardRow { date: Date, player: Text, course: Text, scores: Text }
-CardRow is csv.Csv
-
 // An unknown name is refused, since a misspelled part of the formula would silently get its
 // default.
 pub fn read_club(text: Str) -> Club fails Invalid {
@@ -61,7 +58,6 @@ pub fn with_cards(take club: Club, text: Str) -> Club fails Invalid {
     fail match e {
       Invalid(invalid) => invalid
       csv.ParseError(error) => Invalid { message: "{error}" }
-      csv.RecordError(error) => Invalid { message: "{error}" }
     }
   }
 
@@ -69,28 +65,43 @@ pub fn with_cards(take club: Club, text: Str) -> Club fails Invalid {
 }
 
 fn add_cards(edit club: Club, text: Str) {
-  var rows = csv.named_reader(text, ',')
-  rows.rename_columns(name => name.trim().lower_ascii())
-  for column in csv.column_names<CardRow>() {
-    if not rows.names.has(column) {
-      fail Invalid { message: "the first line has to name a column \"{column}\"" }
-    }
-  }
+  // `csv.named_reader` would refuse a repeated name, even among the columns that are ignored.
+  var rows = csv.reader(text, ',')
+  names = if rows.next() { rows.row.map(name => name.trim().lower_ascii()) } else { [] }
+  date_at = find_column(names, "date")
+  player_at = find_column(names, "player")
+  course_at = find_column(names, "course")
+  scores_at = find_column(names, "scores")
 
   while rows.next() {
-    row = rows.decode<CardRow>(csv.RecordOptions { trim_cells: true })
+    cells = rows.row
+    if cells.size != names.size {
+      fail on_line(rows.line, "a row has a different number of cells than the header")
+    }
+
+    date = Date.read(cells[date_at].trim())
+      else fail on_line(rows.line, "date: must be a date, such as 2026-01-02")
     var scores = List<Score>()
-    for word in row.scores.words() {
+    for word in cells[scores_at].words() {
       scores.push(
         parse_score(word)
           else fail on_line(rows.line, "\"{word}\" isn't a score from 1 to 999, x or -")
       )
     }
 
-    club.add_card(row.player, row.date, row.course, scores) catch e {
+    club.add_card(cells[player_at], date, cells[course_at].trim(), scores) catch e {
       fail on_line(rows.line, "{e}")
     }
   }
+}
+
+fn find_column(names: [Text], wanted: Str) -> Size fails Invalid {
+  if names.count(name => name == wanted) > 1 {
+    fail Invalid { message: "two columns have the same name, \"{wanted}\"" }
+  }
+
+  names.find_where(name => name == wanted)
+    else fail Invalid { message: "the first line has to name a column \"{wanted}\"" }
 }
 
 fn on_line(line: Size, message: Str) -> Invalid { Invalid { message: "{message}, on line {line}" } }
