@@ -1,4 +1,6 @@
 fn timeline_of(handicaps: [(Day, Tenths)]) -> Timeline {
+  require every i in 1..handicaps.size { handicaps[i - 1].0 < handicaps[i].0 }
+
   var timeline = Timeline.new()
   for (day, handicap) in handicaps {
     average = Average { counted: [], others: [], adjustment: 0.0, value: handicap }
