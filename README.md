@@ -100,7 +100,7 @@ code. These are proved for every replay that returns, whatever the formula, card
   differential, joined result, average and soft cap is rounded once, by the one rule.
 - On a day with no override, a handicap is at most `hard_cap` above each one that was held on the
   `low_days` mornings before.
-- On a day with an override, the handicap is the committee's.
+- On a day with an override, the handicap is the committee's. Its first day has a revision that says so.
 - Every card dated before the morning asked for is scored once, by the handicap held on the morning
   that it was played. One day's cards count in the order given.
 - A hole counts as the lower of the strokes taken and its cap, or as its cap if it was picked up. The

@@ -40,6 +40,14 @@ pub type History {
       any revision in @timeline.revisions { revision.day == day }
     }
   }
+  // So does the start of an override, even one that fixes the handicap where it was.
+  claim every each in @overrides.all {
+    if each.first_day() <= @today and each.covers(each.first_day()) {
+      any revision in @timeline.revisions {
+        revision.day == each.first_day() and revision.basis is :committee(_)
+      }
+    }
+  }
   // Each revision gives the true reason for it.
   claim every revision in @timeline.revisions {
     career = career_of(@cards, @overrides, @formula)
@@ -260,7 +268,8 @@ spec fn History.follows_rules(self, revision: Revision?, ledger: Ledger) -> Bool
   next = career.set_on(day) else career.revised_by(day, ledger) else career.held_on(@today)
   (revision?.handicap else @timeline.held_on(@today))?.units == next and match revision {
     some(due) => due.day == day and is_explained(due, career, ledger)
-    none => career.set_on(day) is not none or career.revised_by(day, ledger) is none
+    none => (career.set_on(day) is not none or career.revised_by(day, ledger) is none)
+      and career.overrides.all(each => each.first_day() != day or not each.covers(day))
   }
 }
 

@@ -87,6 +87,12 @@ test "an override wins on the morning after a round, and one can follow another"
   expect history.handicaps() == [(1, 9.0), (6, 7.0)]
 }
 
+test "an override that fixes the handicap where it was is still a revision" {
+  history =
+    replay([flat_card(0, 20)], overrides_of([override_of(5, none, 20.0)]), latest_only, date(9))
+  expect history.handicaps() == [(1, 20.0), (5, 20.0)]
+}
+
 test "an override that hasn't started changes nothing" {
   history =
     replay([flat_card(0, 20)], overrides_of([override_of(10, 20, 8.0)]), latest_only, date(9))
