@@ -11,6 +11,13 @@
   one. The handicap can't respond while it's fixed, so every good round would earn one more cut.
 - **What is a partial round?** Here it's any card with fewer than 18 holes played. No score is made
   up for the other holes, so a card of 17 holes waits for another partial round, however long.
+- **Should a target allow for two rounds in a day?** Here it's for the day's only round, and ignores
+  a card that's already entered for that day. A player who is told "any score" can still go up after
+  36 holes, since two old results drop out. The alternative is a target for the next round that
+  allows for the day's earlier cards.
+- **Should the club list its members?** Here any new spelling is a new player, with no warning. So an
+  override for "Anne" misses "Ann", and two spaces or a no-break space inside "Ann Lee" split her
+  record, though `list` shows both. With a list of members, an unknown name could be refused.
 
 ## Rules that must always hold
 1. Unless the committee has set it, my handicap is never more than the cap above my recent low.
@@ -19,7 +26,8 @@
 4. One disastrous hole never counts for more than its cap, and no hole for more than I took.
 5. My handicap comes from my best recent results, and no round of mine is lost or counted twice.
 6. While an override is in force, I hold exactly the handicap that the committee set.
-7. If I make the score that I was told I need, my handicap doesn't rise. One stroke more, and it does.
+7. If my only round that day makes the score that I was told I need, my handicap doesn't rise. One
+   stroke more, and it does.
 
 ## Other rules
 - A handicap is revised only on the morning after a new result, and when an override starts or ends.
@@ -41,7 +49,9 @@
 - A target is for all of a course's holes. On a short course it's "any score" if the round would only
   wait to be joined.
 - Names of players and courses match whatever their case or the space around them.
-- One bad card refuses the whole file. So does an unknown name in the club's JSON, while extra
-  columns in the CSV are ignored.
+- One bad card refuses the whole file. So does an unknown setting or field in the club's JSON, while
+  extra columns in the CSV are ignored.
+- A quoted cell may span lines, as in any CSV. So if two rows have a bare `"` as a ditto mark, they
+  and the rows between are read as one card.
 - Numbers have wide ranges: strokes and slopes are 1 to 999, pars 1 to 9, ratings 1 to 200, and
   handicaps that the club gives are -200 to 200.

@@ -126,4 +126,4 @@ These are only tested:
 
 Numbers are checked against their ranges as they're read. Overflow and indexes are checked at run
 time, and it isn't proved that a replay always returns. A million cards take about 2 seconds and
-500 MB.
+500 MB with the usual formula. A `hole_cap` or `recent` in the hundreds makes that several times slower.
