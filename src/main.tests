@@ -207,3 +207,57 @@ test "a reader that goes away ends the tool with 141" with scenarios {
     expect process.wait_for_exit(1m) == 141
   })
 }
+
+// Writes a club whose one course is Flat. `more` has the JSON's other fields, each after a comma.
+fn write_flat_club(more: Str = "") {
+  holes = `"pars":[4,4,4,4,4,4,4,4,4,4,4,4,4,4,4,4,4,4],`
+    + `"stroke_indexes":[1,2,3,4,5,6,7,8,9,10,11,12,13,14,15,16,17,18]`
+  write_file(
+    "club",
+    "\{\"courses\":[\{\"name\":\"Flat\",\"rating\":72.0,\"slope\":113,{holes}}]{more}}",
+  )
+}
+
+// Makes the row for a round at Flat in May 2026, with its strokes spread evenly.
+fn may_row(day: Int, player: Str, score: Int) -> Text {
+  strokes = List.filled_by(18, hole => "{(score + 17 - hole) / 18}").join(" ")
+  "2026-05-{day.zero_pad(2)},{player},Flat,{strokes}"
+}
+
+fn write_scores(rows: [Text], header: Str = "date,player,course,scores") {
+  write_file("scores", "{header}\n{rows.join("\n")}\n")
+}
+
+// Returns each player's line of `list`, with one space between its cells.
+fn listed(morning: Str) -> List<Text> {
+  run = run_command("list club scores --on {morning}")
+  expect run.stderr == "" and run.exit_code == 0
+  run.stdout.lines()[3..]
+    .filter(line => not line.is_empty())
+    .map(line => line.words().list().join(" "))
+}
+
+// Ann's third round is her best.
+fn write_noted_scores(notes: [Str]) {
+  scores = [92, 92, 85, 92]
+  rows = List.filled_by(4, at => "{may_row(at + 1, "Ann", scores[at])},{notes[at]}")
+  write_scores(rows, "date,player,course,scores,note")
+}
+
+test "a ditto mark or a line break in a note refuses the file" with scenarios {
+  with_tool(() => {
+    write_flat_club()
+    (second, third) = each((`"`, `"`), ("\"wet\nand windy\"", ""), (`"`, `"wet"`), (`"`, ""))
+    write_noted_scores(["medal", second, third, ""])
+    expect run_command("list club scores --on 2026-06-01")
+      == failed(1, "scores: a quote is left open, but a cell can't span lines, on line 3")
+  })
+}
+
+test "a note can have a quote or a comma, if it's quoted" with scenarios {
+  with_tool(() => {
+    write_flat_club()
+    write_noted_scores(["medal", `""""`, `""""`, `"wet, windy"`])
+    expect listed("2026-06-01") == ["Ann 12.0 11.0 4 Flat 84 or better"]
+  })
+}
