@@ -107,6 +107,44 @@ test "no extra column changes a card, whatever its name or place" (extras: List<
   expect wider.player("Ann") == plain.player("Ann")
 }
 
+const odd_notes: List<Text> = [
+  "",
+  "wet",
+  `"`,
+  `""`,
+  `"wet`,
+  `wet"`,
+  `"wet, windy"`,
+  `6" putt`,
+  "\r",
+]
+
+// Each of `notes` chooses what's typed before a card and after it.
+test "whatever is typed in the notes, every card counts or the file is refused" (
+  notes: List<(u8, u8)>,
+) {
+  var text = "before,date,player,course,scores,after\n"
+  for at, (first, last) in notes {
+    before = odd_notes[Int(first) % odd_notes.size]
+    after = odd_notes[Int(last) % odd_notes.size]
+    text.add("{before},2026-05-01,P{at},Pitch,3 3 3,{after}\n")
+  }
+
+  club = with_cards(read_club(club_json()), text) catch _ { return }
+  for at in 0..notes.size { expect club.player("P{at}").cards.size == 1 }
+}
+
+test "a line break in any cell is refused, with the line where its row starts" {
+  var rows = List.filled(3, ["2026-05-01", "Ann", "Pitch", "3 3 3", ""].map(cell => "{cell}"))
+  rows[0] = ["date", "player", "course", "scores", "note"]
+  (row, column) = (each(0..3), each(0..5))
+  cell = copy rows[row][column]
+  rows[row][column] =
+    each("\"{cell}\n\"", "\"\r\n\r\n{cell}\"", "\"{cell}\r\"", "\r{cell}", "\"{cell}")
+  expect cards_error(rows.map(cells => cells.join(",")).join(each("\n", "\r\n")))
+    .ends_with("a cell can't span lines, on line {row + 1}")
+}
+
 test "a column that's needed can't be given twice" {
   expect cards_error("date,player,course,scores,{each("date", "Player", " course", "SCORES")}\n")
     .starts_with("two columns have the same name")
