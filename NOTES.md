@@ -50,7 +50,6 @@ None.
 - Names of players and courses match whatever their case or the space around them.
 - One bad card refuses the whole file. So does an unknown setting or field in the club's JSON, while
   extra columns in the CSV are ignored.
-- A quoted cell may span lines, as in any CSV. So if two rows have a bare `"` as a ditto mark, they
-  and the rows between are read as one card.
+- A line break is an LF or a CR. A line ends with LF or CR LF, so any other CR refuses the file.
 - Numbers have wide ranges: strokes and slopes are 1 to 999, pars 1 to 9, ratings 1 to 200, and
   handicaps that the club gives are -200 to 200.

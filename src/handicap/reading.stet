@@ -1,6 +1,7 @@
 // Reads a club from JSON, and its cards from CSV. README.md describes both.
 import csv
 import json { Json }
+import system
 import time { Date }
 import ./card { Score, Strokes }
 import ./club { Club }
@@ -64,17 +65,47 @@ pub fn with_cards(take club: Club, text: Str) -> Club fails Invalid {
   club
 }
 
+// Reads CSV in which a row is one line. If a cell could span lines, as CSV allows, two ditto marks
+// would make one cell of all the cards between them.
+type Rows { lines: List<Str>, line: Size = 0, reader: csv.LineReader }
+
+fn Rows.new(text: Str) -> Rows {
+  // `csv.named_line_reader` would refuse a repeated name, even among the columns that are ignored.
+  var reader = csv.line_reader(',')
+  reader.max_row_bytes = system.no_limit
+  Rows { lines: text.lines(), reader }
+}
+
+// Moves on to the next row, or returns false if there's none.
+fn Rows.next(edit self) -> Bool {
+  while @lines.get(@line) is some(text) {
+    @line += 1
+    if text.has('\r') {
+      fail on_line(@line, "a CR has no LF after it, and a cell can't span lines")
+    }
+
+    match @reader.add_line(text) {
+      :row => return true
+      :invalid(kind) => fail csv.ParseError { line: @line, kind }
+      :need_input => if @reader.is_mid_row() {
+        fail on_line(@line, "a quote is left open, but a cell can't span lines")
+      }
+    }
+  }
+
+  false
+}
+
 fn add_cards(edit club: Club, text: Str) {
-  // `csv.named_reader` would refuse a repeated name, even among the columns that are ignored.
-  var rows = csv.reader(text, ',')
-  names = if rows.next() { rows.row.map(name => name.trim().lower_ascii()) } else { [] }
+  var rows = Rows.new(text)
+  names = if rows.next() { rows.reader.row.map(name => name.trim().lower_ascii()) } else { [] }
   date_at = find_column(names, "date")
   player_at = find_column(names, "player")
   course_at = find_column(names, "course")
   scores_at = find_column(names, "scores")
 
   while rows.next() {
-    cells = rows.row
+    cells = rows.reader.row
     if cells.size != names.size {
       fail on_line(rows.line, "a row has a different number of cells than the header")
     }

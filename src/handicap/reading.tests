@@ -135,7 +135,7 @@ test "whatever is typed in the notes, every card counts or the file is refused" 
 }
 
 test "a line break in any cell is refused, with the line where its row starts" {
-  var rows = List.filled(3, ["2026-05-01", "Ann", "Pitch", "3 3 3", ""].map(cell => "{cell}"))
+  var rows = List.filled(3, ["2026-05-01", "Ann", "Pitch", "3 3 3", "wet"].map(cell => "{cell}"))
   rows[0] = ["date", "player", "course", "scores", "note"]
   (row, column) = (each(0..3), each(0..5))
   cell = copy rows[row][column]
@@ -143,6 +143,17 @@ test "a line break in any cell is refused, with the line where its row starts" {
     each("\"{cell}\n\"", "\"\r\n\r\n{cell}\"", "\"{cell}\r\"", "\r{cell}", "\"{cell}")
   expect cards_error(rows.map(cells => cells.join(",")).join(each("\n", "\r\n")))
     .ends_with("a cell can't span lines, on line {row + 1}")
+}
+
+test "a line has no limit on its length" {
+  expect cards_error(
+    "date,player,course,scores,note\n2026-05-01,Ann,Pitch,4 4 4,{"a".repeat(2 << 20)}"
+  ) == "accepted"
+}
+
+test "a quote in the wrong place is refused with its line" {
+  expect row_error(`2026-02-03,A"nn,Pitch,3 3 3`)
+    .starts_with("an unquoted cell contains a quote, on line 3")
 }
 
 test "a column that's needed can't be given twice" {
