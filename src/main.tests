@@ -261,3 +261,16 @@ test "a note can have a quote or a comma, if it's quoted" with scenarios {
     expect listed("2026-06-01") == ["Ann 12.0 11.0 4 Flat 84 or better"]
   })
 }
+
+test "a golfer has one record, however her spaces and her apostrophe are typed" with scenarios {
+  with_tool(() => {
+    spellings = ["Ann O'Neil", "ann  O’Neil", "Ann\u{a0}O'Neil"]
+    write_flat_club()
+    write_scores(List.filled_by(3, at => may_row(at + 1, spellings[at], 92)))
+    expect listed("2026-06-01") == ["Ann O'Neil 18.0 18.0 3 Flat 91 or better"]
+    expect run_command("show club scores \"{spellings[each(0..3)]}\" --on 2026-06-01").stdout
+      .starts_with("Ann O'Neil holds 18.0 ")
+    expect run_command(`show club scores "AnnO'Neil"`)
+      == failed(1, `there's no player called "AnnO'Neil"`)
+  })
+}
