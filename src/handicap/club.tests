@@ -1,3 +1,4 @@
+import random { Rng }
 import ./samples { date, flat, flat_card, meadow, override_of }
 import ./target
 
@@ -31,6 +32,53 @@ test "names match whatever their case or the space around them" {
   expect club.player_names() == ["Al", "Zoë"]
   expect club.player("zoë").cards.size == 2
   expect club.add_course(Course { ..flat(), name: "flat" }) fails :repeated_course("flat")
+}
+
+// All of Unicode's white space.
+const spaces = " \t\n\u{b}\u{c}\r\u{85}\u{a0}\u{1680}\u{2000}\u{2001}\u{2002}\u{2003}\u{2004}"
+  + "\u{2005}\u{2006}\u{2007}\u{2008}\u{2009}\u{200a}\u{2028}\u{2029}\u{202f}\u{205f}\u{3000}"
+
+// Types a name some other way, with a run of white space for each space, and either apostrophe.
+fn retyped(name: Str, edit rng: Rng) -> Text {
+  var out = ""
+  for char in name.chars {
+    match char {
+      ' ' => for _ in 0..=rng.below(3) {
+        out.push_char(spaces.char_list()[rng.below(spaces.char_count())])
+      }
+      '\'' if rng.below(2) == 0 => out.add("’")
+      else => out.push_char(if rng.below(2) == 0 { unicode.upper_char(char) } else { char })
+    }
+  }
+
+  out
+}
+
+test "a name is the same wherever it's given, however it's typed" (seed: u32) {
+  var rng = random.new(seed), club = Club.new(Formula {})
+  (player, course) = ("Zoë D'Arcy O'Neil", "St Anne's Old")
+  club.add_course(Course { ..flat(), name: retyped(course, edit rng) })
+  for day in 0..3 {
+    (who, place) = (retyped(player, edit rng), retyped(course, edit rng))
+    club.add_card(who, date(day), place, flat_card(day, 10).scores)
+  }
+
+  club.add_override(retyped(player, edit rng), override_of(3, none, 9.0))
+  history = club.history(retyped(player, edit rng), date(3))
+  expect club.player_names().size == 1 and history.rounds.size == 3 and history.handicap() == 9.0
+
+  repeat = Course { ..flat(), name: retyped(course, edit rng) }
+  expect club.add_course(repeat) fails :repeated_course(_)
+}
+
+test "names that differ in any other way are different players" {
+  var club = sample_club()
+  names = ["Ann O'Neil", "AnnO'Neil", "Ann ONeil", "Ann O Neil", "Ann O' Neil", "Ann O'Néil"]
+  for name in names {
+    club.add_card(name, date(0), "Flat", flat_card(0, 10).scores)
+  }
+
+  expect club.player_names().size == names.size
 }
 
 test "a card or an override that's refused adds no player" {
