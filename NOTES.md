@@ -47,7 +47,9 @@ None.
   a player who is told "any score" can still go up after 36 holes.
 - A target is for all of a course's holes. On a short course it's "any score" if the round would only
   wait to be joined.
-- Names of players and courses match whatever their case or the space around them.
+- Names of players and courses match whatever their case or the space around them. Any run of white
+  space inside one matches one space, and ’ matches '. White space is Unicode's, which has the
+  no-break space but not the zero-width one.
 - One bad card refuses the whole file. So does an unknown setting or field in the club's JSON, while
   extra columns in the CSV are ignored.
 - A line break is an LF or a CR. A line ends with LF or CR LF, so any other CR refuses the file.

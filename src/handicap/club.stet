@@ -9,7 +9,7 @@ import ./history { History, replay }
 
 pub data Player { name: Text, cards: List<Card> = [], overrides: Overrides = Overrides.new() }
 
-// The maps are keyed by `unicode.name_key`, so that "ann" doesn't start a second record for "Ann".
+// The maps are keyed by `name_key`, so that "ann" doesn't start a second record for "Ann".
 pub type Club {
   pub readonly formula: Formula,
   courses: Map<Text, Frozen<Course>> = Map(),
@@ -49,13 +49,9 @@ pub fn Club.add_course(edit self, take course: Course) fails Problem {
   claim @formula == old @formula and identical(@players, old @players)
   claim if succeeds {
     added = old course
-    not (old @courses).has(unicode.name_key(added.name)) and every other: Text {
+    not (old @courses).has(name_key(added.name)) and every other: Text {
       @courses.get(other)
-        == if other == unicode.name_key(added.name) {
-          Frozen.of(added)
-        } else {
-          (old @courses).get(other)
-        }
+        == if other == name_key(added.name) { Frozen.of(added) } else { (old @courses).get(other) }
     }
   }
 
@@ -73,16 +69,15 @@ pub fn Club.add_card(edit self, player: Str, date: Date, course_name: Str, take 
 
   // The card goes after that player's others, and nobody else's are touched.
   claim if succeeds {
-    @courses.get(unicode.name_key(course_name)) is some(played)
-      and @cards_of(unicode.name_key(player)).last() is some(added)
+    @courses.get(name_key(course_name)) is some(played)
+      and @cards_of(name_key(player)).last() is some(added)
       and added.date == date
       and added.course == played
       and added.scores == old scores
       and every other: Text {
         @overrides_of(other) == (old self).overrides_of(other)
           and @cards_of(other)
-            == (old self).cards_of(other)
-              + if other == unicode.name_key(player) { [added] } else { [] }
+            == (old self).cards_of(other) + if other == name_key(player) { [added] } else { [] }
       }
   }
 
@@ -101,8 +96,7 @@ pub fn Club.add_override(edit self, player: Str, added: Override) fails Problem 
     every other: Text {
       @cards_of(other) == (old self).cards_of(other)
         and @overrides_of(other)
-          == (old self).overrides_of(other)
-            + if other == unicode.name_key(player) { [added] } else { [] }
+          == (old self).overrides_of(other) + if other == name_key(player) { [added] } else { [] }
     }
   }
 
@@ -120,8 +114,14 @@ spec fn Club.overrides_of(self, key: Str) -> [Override] {
   if @players.get(key) is some(found) { found.overrides.all } else { [] }
 }
 
+// Two names match if they differ only in their case, their white space or the kind of apostrophe.
+// Any run of white space inside a name is like one space, but isn't like none.
+fn name_key(name: Str) -> Text {
+  unicode.name_key(unicode.words(name).join(" ").replace("’", "'"))
+}
+
 fn key_of(name: Str) -> Text fails Problem {
-  key = unicode.name_key(name)
+  key = name_key(name)
   if key.is_empty() { fail :blank_name }
   key
 }
@@ -141,8 +141,8 @@ pub fn Club.player(self, name: Str) -> read Player fails Problem {
 // Replays a player's cards up to this morning. Those from that day or later aren't counted.
 pub fn Club.history(self, name: Str, morning: Date) -> History fails Problem {
   claim if succeeds {
-    result.cards == @cards_of(unicode.name_key(name))
-      and result.overrides.all == @overrides_of(unicode.name_key(name))
+    result.cards == @cards_of(name_key(name))
+      and result.overrides.all == @overrides_of(name_key(name))
       and result.formula == @formula
       and result.today == morning.day_number()
   }
