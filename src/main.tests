@@ -274,3 +274,46 @@ test "a golfer has one record, however her spaces and her apostrophe are typed" 
       == failed(1, `there's no player called "AnnO'Neil"`)
   })
 }
+
+const ann_and_bo = `,"members":["Ann","Bo"]`
+
+fn three_rounds(player: Str) -> List<Text> { List.filled_by(3, at => may_row(at + 1, player, 92)) }
+
+test "an override or a card for someone who isn't a member is refused" with scenarios {
+  with_tool(() => {
+    write_flat_club(
+      ann_and_bo + `,"overrides":[{"player":"Anne","from":"2026-05-10","handicap":9}]`
+    )
+    write_scores(three_rounds("ann"))
+    expect run_command("list club scores") == failed(1, `club: there's no member called "Anne"`)
+
+    write_flat_club(ann_and_bo)
+    write_scores(three_rounds("ann") + [may_row(4, "Anne", 92)])
+    expect run_command("list club scores")
+      == failed(1, `scores: there's no member called "Anne", on line 5`)
+  })
+}
+
+test "every member is listed and can be shown, even with no cards" with scenarios {
+  with_tool(() => {
+    write_flat_club(ann_and_bo)
+    write_scores(three_rounds("ann"))
+    expect listed("2026-06-01") == ["Ann 18.0 18.0 3 Flat 91 or better", "Bo none none 0"]
+    expect run_command("show club scores bo --on 2026-06-01") == printed(
+      "Bo has no handicap on the morning of 2026-06-01.\nThe first comes after 3 results."
+    )
+  })
+}
+
+test "a blank member is refused, and so are two that match" with scenarios {
+  with_tool(() => {
+    (members, message) = each(
+      (`"Ann","ANN"`, `two members are called "ANN"`),
+      (`"Al O'Dea","Bo","Al  O’Dea"`, `two members are called "Al  O’Dea"`),
+      (`"Ann",""`, "a name can't be blank"),
+      (`" \u00a0"`, "a name can't be blank"),
+    )
+    write_flat_club(",\"members\":[{members}]")
+    expect run_command("list club scores") == failed(1, "club: {message}")
+  })
+}
