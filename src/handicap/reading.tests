@@ -1,4 +1,5 @@
 import ./formula { Cut, Pick }
+import ./samples
 
 const pitch = `{"name":"Pitch","rating":8.5,"slope":90,"pars":[3,3,3],"stroke_indexes":[2,1,3]}`
 
@@ -9,8 +10,8 @@ fn club_error(text: Str) -> Text {
   "accepted"
 }
 
-fn cards_error(text: Str) -> Text {
-  _ = with_cards(read_club(club_json()), text) catch e { return e.message }
+fn cards_error(text: Str, club_text: Str = club_json()) -> Text {
+  _ = with_cards(read_club(club_text), text) catch e { return e.message }
   "accepted"
 }
 
@@ -220,6 +221,48 @@ test "overlapping overrides are refused" {
   second = `{"player":"Ann","from":"2026-03-01","until":"2026-03-02","handicap":8}`
   expect club_error(club_json(",\"overrides\":[{first},{second}]"))
     == "Ann's override from 2026-03-01 overlaps the one from 2026-01-01"
+}
+
+// Each golfer's name as the club would list it, and as someone else might type it.
+const golfers: List<(Text, Text)> = [("Ann", "ann "), ("Anne", "ANNE"), ("Bo O'Dea", "Bo  O’Dea")]
+
+type Golfer = Int where 0 <= it <= 2
+
+test "a club with members has just those players, and accepts just their cards and overrides" (
+  is_member: [Bool; 3],
+  overridden: List<Golfer>,
+  carded: List<Golfer>,
+) {
+  members = [0, 1, 2].filter(golfer => is_member[golfer]).map(golfer => golfers[golfer].0)
+  var overrides = List<Text>(), rows = "date,player,course,scores\n"
+  for at, golfer in overridden {
+    days = "\"from\":\"{samples.date(at)}\",\"until\":\"{samples.date(at)}\""
+    overrides.push("\{\"player\":\"{golfers[golfer].1}\",{days},\"handicap\":9}")
+  }
+
+  for golfer in carded { rows.add("2026-05-01,{golfers[golfer].1},Pitch,3 3 3\n") }
+  text = club_json(",\"members\":{json.encode(members)},\"overrides\":[{overrides.join(",")}]")
+
+  if overridden.first_where(golfer => not is_member[golfer]) is some(stranger) {
+    expect club_error(text) == "there's no member called \"{golfers[stranger].1.trim()}\""
+  } else if carded.find_where(golfer => not is_member[golfer]) is some(at) {
+    message = "there's no member called \"{golfers[carded[at]].1.trim()}\", on line {at + 2}"
+    expect cards_error(rows, text) == message
+  } else {
+    club = with_cards(read_club(text), rows)
+    expect club.player_names() == members
+    for golfer in [0, 1, 2].filter(each => is_member[each]) {
+      player = club.player(golfers[golfer].0)
+      expect player.cards.size == carded.count(each => each == golfer)
+      expect player.overrides.all.size == overridden.count(each => each == golfer)
+    }
+  }
+}
+
+test "an empty list of members admits nobody" {
+  rows = "date,player,course,scores\n2026-05-01,Ann,Pitch,3 3 3"
+  expect cards_error(rows, club_json(`,"members":[]`))
+    == `there's no member called "Ann", on line 2`
 }
 
 test "a bad row is refused with its line" {
