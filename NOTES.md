@@ -50,6 +50,8 @@ None.
 - Names of players and courses match whatever their case or the space around them. Any run of white
   space inside one matches one space, and ’ matches '. White space is Unicode's, which has the
   no-break space but not the zero-width one.
+- Without `members`, a player is spelled as in their first override, or else as on their first card
+  in the file. A `members` of null is the same as none.
 - One bad card refuses the whole file. So does an unknown setting or field in the club's JSON, while
   extra columns in the CSV are ignored.
 - A line break is an LF or a CR. A line ends with LF or CR LF, so any other CR refuses the file.

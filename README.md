@@ -39,6 +39,9 @@ break in a cell refuses the file, and so does a bare `"` as a ditto mark, which 
 
 **The club** is JSON, as in [example/club.json](example/club.json):
 - `courses` each have a `name`, `rating`, `slope`, `pars` and `stroke_indexes`, for 1 to 18 holes.
+- `members`, which may be left out, is a list of names. Each is in `list`, spelled that way, even with
+  no cards. A card or an override for anyone else is refused, so an empty list admits nobody. A blank
+  member is refused, and so are two that match. Without `members`, any new name is a new player.
 - `overrides` each have a `player`, a `handicap` and a first day, `from`. They may have a last day,
   `until`, and a `reason`.
 - `formula` has any of the settings below. Their defaults follow the World Handicap System.
@@ -79,7 +82,8 @@ A club writes its own as a list in rising order, such as `[{"results": 3, "best"
 
 ## The library
 It's in src/handicap, and uses no files or clock. Start from `Club`, which `reading` can fill from
-text, or which you can fill by `add_course`, `add_card` and `add_override`.
+text. Or make one by `Club.new` or `Club.of_members`, and fill it by `add_course`, `add_card` and
+`add_override`.
 
     import time { Date }
     import /src/handicap/reading

@@ -14,11 +14,21 @@ pub type Club {
   pub readonly formula: Formula,
   courses: Map<Text, Frozen<Course>> = Map(),
   players: Map<Text, Player> = Map(),
+  is_members_only: Bool = false,
 }
+  // A club that was given its members never gains a player, loses one or respells one.
+  claim every method {
+    @is_members_only == old @is_members_only
+      and if @is_members_only {
+        every key: Text { @players.get(key)?.name == (old @players).get(key)?.name }
+      }
+  }
 
 pub type Problem =
   | blank_name
   | repeated_course(Text)
+  | repeated_member(Text)
+  | not_a_member(Text)
   | unknown_course(Text)
   | unknown_player(Text)
   | wrong_score_count(holes: Int, scores: Int)
@@ -30,6 +40,8 @@ pub Problem is Shown {
     match self {
       :blank_name => "a name can't be blank"
       :repeated_course(name) => "two courses are called \"{name}\""
+      :repeated_member(name) => "two members are called \"{name}\""
+      :not_a_member(name) => "there's no member called \"{name}\""
       :unknown_course(name) => "there's no course called \"{name}\""
       :unknown_player(name) => "there's no player called \"{name}\""
       :wrong_score_count(holes, scores) => "the course has {holes.with_noun("hole", "holes")}, but the card has {scores.with_noun("score", "scores")}"
@@ -42,7 +54,28 @@ pub Problem is Shown {
   }
 }
 
+// Makes a club that any player can join, with their first card or override.
 pub fn Club.new(take formula: Formula) -> Club { Club { formula } }
+
+// Makes a club whose players are just these members. It refuses anyone else's card or override.
+pub fn Club.of_members(take formula: Formula, members: [Text]) -> Club fails Problem {
+  claim if succeeds {
+    result.is_members_only and result.formula == old formula and every key: Text {
+      result.players.has(key) == members.any(name => name_key(name) == key)
+        and result.cards_of(key).is_empty()
+        and result.overrides_of(key).is_empty()
+    }
+  }
+
+  var players = Map<Text, Player>()
+  for name in members {
+    key = key_of(name)
+    if players.has(key) { fail :repeated_member(name) }
+    players[key] = Player { name: unicode.trim(name) }
+  }
+
+  Club { formula, players, is_members_only: true }
+}
 
 pub fn Club.add_course(edit self, take course: Course) fails Problem {
   claim if fails { identical(self, old self) }
@@ -60,8 +93,8 @@ pub fn Club.add_course(edit self, take course: Course) fails Problem {
   @courses[key] = Frozen.of(course)
 }
 
-// A player joins with their first card or override. Cards can be added in any order of dates, but
-// add one day's in the order that they were played. `scores` has an entry for each of the holes.
+// Cards can be added in any order of dates, but add one day's in the order that they were played.
+// `scores` has an entry for each of the holes.
 pub fn Club.add_card(edit self, player: Str, date: Date, course_name: Str, take scores: List<Score>)
     fails Problem {
   claim if fails { identical(self, old self) }
@@ -81,7 +114,7 @@ pub fn Club.add_card(edit self, player: Str, date: Date, course_name: Str, take 
       }
   }
 
-  key = key_of(player)
+  key = @admitted_key(player)
   course = @courses.get(key_of(course_name)) else fail :unknown_course(course_name)
   if scores.size != course.pars.size { fail :wrong_score_count(course.holes(), scores.size) }
   if scores.all(score => score is :not_played) { fail :nothing_played }
@@ -100,7 +133,7 @@ pub fn Club.add_override(edit self, player: Str, added: Override) fails Problem 
     }
   }
 
-  key = key_of(player)
+  key = @admitted_key(player)
   var overrides = @players.get(key)?.overrides else Overrides.new()
   overrides.add(added) catch refusal { fail :refused_override(player, added.from, refusal) }
   @players.get_or_insert(key, Player { name: unicode.trim(player) }).overrides = overrides
@@ -123,6 +156,13 @@ fn name_key(name: Str) -> Text {
 fn key_of(name: Str) -> Text fails Problem {
   key = name_key(name)
   if key.is_empty() { fail :blank_name }
+  key
+}
+
+// Returns the key of a player who may have cards and overrides here.
+fn Club.admitted_key(self, name: Str) -> Text fails Problem {
+  key = key_of(name)
+  if @is_members_only and not @players.has(key) { fail :not_a_member(unicode.trim(name)) }
   key
 }
 

@@ -15,6 +15,7 @@ pub data Invalid { message: Text }
 data ClubFile {
   formula: Formula = Formula {},
   courses: List<Course>,
+  members: List<Text>? = none,
   overrides: List<OverrideEntry> = [],
 }
 
@@ -36,7 +37,11 @@ pub fn read_club(text: Str) -> Club fails Invalid {
 }
 
 fn club_from(file: ClubFile) -> Club {
-  var club = Club.new(file.formula)
+  var club = match file.members {
+    some(members) => Club.of_members(file.formula, members)
+    none => Club.new(file.formula)
+  }
+
   for course in file.courses { club.add_course(course) }
   for entry in file.overrides {
     added = Override {
