@@ -317,3 +317,20 @@ test "a blank member is refused, and so are two that match" with scenarios {
     expect run_command("list club scores") == failed(1, "club: {message}")
   })
 }
+
+test "a spreadsheet's empty rows are skipped, but still count as lines" with scenarios {
+  with_tool(() => {
+    write_flat_club()
+    rounds = three_rounds("Ann")
+    write_scores([rounds[0], ",,,", rounds[1], " , ", rounds[2]])
+    expect listed("2026-06-01") == ["Ann 18.0 18.0 3 Flat 91 or better"]
+
+    write_scores([rounds[0], ",,,", rounds[1], " , ", rounds[2].replace("Flat", "Links")])
+    expect run_command("list club scores")
+      == failed(1, `scores: there's no course called "Links", on line 6`)
+
+    write_scores([rounds[0], ",Ann,,"])
+    expect run_command("list club scores")
+      == failed(1, "scores: date: must be a date, such as 2026-01-02, on line 3")
+  })
+}
