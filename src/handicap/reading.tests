@@ -280,7 +280,30 @@ test "a bad row is refused with its line" {
     == "\"{word}\" isn't a score from 1 to 999, x or -, on line 3"
 }
 
+const empty_cells: List<Text> = ["", " ", "\t", "\u{a0}", "\u{3000} ", `""`, `" "`]
+
+// Each of `empty_rows` chooses a row's place below the header, and its cells.
+test "empty rows change nothing but the line numbers" (empty_rows: List<(u8, List<u8>)>) {
+  var lines: List<Text> = [
+    "date,player,course,scores,note",
+    "2026-05-01,Ann,Pitch,3 3 3,",
+    "2026-05-02,Ann,Pitch,4 4 4,",
+  ]
+  plain = with_cards(read_club(club_json()), lines.join("\n"))
+  for (place, cells) in empty_rows {
+    row = cells.map(cell => empty_cells[Int(cell) % empty_cells.size]).join(",")
+    lines.insert(1 + Int(place) % lines.size, row)
+  }
+
+  padded = with_cards(read_club(club_json()), lines.join("\n"))
+  expect padded.player_names() == ["Ann"] and padded.player("Ann") == plain.player("Ann")
+
+  // A row with anything in it isn't empty, and nor is a line break.
+  last = each("?,,,,", ",,,,note", " ,?", "\",\"", ",,,,\"\n\"")
+  expect cards_error("{lines.join("\n")}\n{last}").ends_with(", on line {lines.size + 1}")
+}
+
 test "cards with no header are refused" {
-  expect cards_error(each("", "2026-02-03,Ann,Pitch,3 3 3\n"))
+  expect cards_error(each("", "2026-02-03,Ann,Pitch,3 3 3\n", ",,,\ndate,player,course,scores\n"))
     == `the first line has to name a column "date"`
 }
