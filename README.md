@@ -36,6 +36,7 @@ if output was lost.
 for each hole, separated by spaces: the strokes taken, `x` for picked up, or `-` for not played.
 A row is one line, so **a cell can't span lines**, even if it's quoted or in an extra column. A line
 break in a cell refuses the file, and so does a bare `"` as a ditto mark, which CSV writes `""""`.
+Below the header, a row whose cells are all empty or white space is skipped, but counts as a line.
 
 **The club** is JSON, as in [example/club.json](example/club.json):
 - `courses` each have a `name`, `rating`, `slope`, `pars` and `stroke_indexes`, for 1 to 18 holes.

@@ -3,6 +3,7 @@ import csv
 import json { Json }
 import system
 import time { Date }
+import unicode
 import ./card { Score, Strokes }
 import ./club { Club }
 import ./committee { Override }
@@ -111,6 +112,7 @@ fn add_cards(edit club: Club, text: Str) {
 
   while rows.next() {
     cells = rows.reader.row
+    if cells.all(cell => unicode.trim(cell).is_empty()) { continue }
     if cells.size != names.size {
       fail on_line(rows.line, "a row has a different number of cells than the header")
     }
