@@ -44,7 +44,7 @@ Below the header, a row whose cells are all empty or white space is skipped, but
   no cards. A card or an override for anyone else is refused, so an empty list admits nobody. A blank
   member is refused, and so are two that match. Without `members`, any new name is a new player.
 - `overrides` each have a `player`, a `handicap` and a first day, `from`. They may have a last day,
-  `until`, and a `reason`.
+  `until`, a `reason`, and `resets_low` (step 7), which is false by default.
 - `formula` has any of the settings below. Their defaults follow the World Handicap System.
 
 ## How a handicap is worked out
@@ -67,6 +67,8 @@ and -1.25 becomes -1.2. The defaults are in parentheses.
 7. **Brakes.** The recent low is the lowest handicap held on the last `low_days` (365) mornings. Of a
    rise beyond `soft_cap` (3.0) above it, `soft_percent` (50) is kept, rounded. No handicap is more
    than `hard_cap` (5.0) above it, or above `maximum` (54.0).
+   - From the first day of an override with `"resets_low": true`, the mornings before that day no
+     longer count toward the low, even after it has ended.
 
 The new handicap is held from the next morning. An override replaces it for the days that it covers.
 [NOTES.md](NOTES.md) has the finer points.

@@ -232,9 +232,8 @@ fn write_scores(rows: [Text], header: Str = "date,player,course,scores") {
 fn listed(morning: Str) -> List<Text> {
   run = run_command("list club scores --on {morning}")
   expect run.stderr == "" and run.exit_code == 0
-  run.stdout.lines()[3..]
-    .filter(line => not line.is_empty())
-    .map(line => line.words().list().join(" "))
+  players = run.stdout.split_text("\n\n").list()[1].lines()[1..]
+  players.map(line => line.words().list().join(" "))
 }
 
 // Ann's third round is her best.
@@ -332,5 +331,40 @@ test "a spreadsheet's empty rows are skipped, but still count as lines" with sce
     write_scores([rounds[0], ",Ann,,"])
     expect run_command("list club scores")
       == failed(1, "scores: date: must be a date, such as 2026-01-02, on line 3")
+  })
+}
+
+// Ann plays off 10.0 until the committee sets 22.0, and then she scores `later` three times.
+fn write_injury(later: Int, more: Str) {
+  formula = `"formula":{"recent":3,"picks":[{"results":3,"best":1}]}`
+  fields = `"player":"Ann","from":"2026-05-10","until":"2026-05-20","handicap":22.0`
+  write_flat_club(",{formula},\"overrides\":[\{{fields}{more}}]")
+  write_scores(
+    [1, 2, 3, 11, 12, 13].map(day => may_row(day, "Ann", if day < 10 { 82 } else { later }))
+  )
+}
+
+test "an override leaves the low alone, unless it resets it" with scenarios {
+  with_tool(() => {
+    write_injury(96, each("", `,"resets_low":false`))
+    expect listed("2026-05-21") == ["Ann 15.0 10.0 6 Flat any score"]
+
+    write_injury(96, `,"resets_low":true`)
+    expect listed("2026-05-09") == ["Ann 10.0 10.0 3 Flat set by the committee"]
+    expect listed("2026-05-10") == ["Ann 22.0 22.0 3 Flat set by the committee"]
+    expect listed("2026-05-21") == ["Ann 24.0 22.0 6 Flat any score"]
+  })
+}
+
+test "the cap holds above a low that was reset, and a target allows for it" with scenarios {
+  with_tool(() => {
+    write_injury(102, `,"resets_low":true`)
+    expect run_command("show club scores Ann --on 2026-05-21").stdout.starts_with("""
+      Ann holds 27.0 on the morning of 2026-05-21.
+      Revised on 2026-05-21: best 1 of 3 is 30.0, held by the hard cap above a low of 22.0.
+      """)
+
+    // On the override's last day, the old low would have kept her to 15.0 whatever she scored.
+    expect listed("2026-05-20") == ["Ann 22.0 22.0 6 Flat 94 or better"]
   })
 }

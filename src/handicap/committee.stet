@@ -5,7 +5,14 @@ import ./rules
 import ./timeline { Day }
 
 // The player holds `handicap` on every day from `from` through `until`, or for good if that's none.
-pub data Override { from: Date, until: Date? = none, handicap: Handicap, reason: Text = "" }
+pub data Override {
+  from: Date,
+  until: Date? = none,
+  handicap: Handicap,
+  reason: Text = "",
+  // From its first day on, even after it has ended, earlier mornings don't count toward the low.
+  resets_low: Bool = false,
+}
 
 pub fn Override.first_day(self) -> Day { @from.day_number() }
 
@@ -45,6 +52,19 @@ pub fn Overrides.in_force(self, day: Day) -> read Override? {
   }
 
   @all.first_where(each => each.covers(day))
+}
+
+// Returns the latest day, up to `today`, on which an override reset the low.
+pub fn Overrides.last_reset(self, today: Day) -> Day? {
+  claim if result is some(day) { day <= today }
+  claim every morning: Day {
+    rules.is_reset(@all, morning, today) == (result is some(day) and morning < day)
+  }
+
+  @all
+    .filter(each => each.resets_low and each.first_day() <= today)
+    .map(each => each.first_day())
+    .max()
 }
 
 // Returns the last day, up to `limit`, before which no override starts or ends after `today`.

@@ -1,7 +1,7 @@
 // What would be unfair to a golfer, however the formula works, tried on made-up seasons.
 import sim
 import ./card { Card, hole_caps }
-import ./committee { Overrides }
+import ./committee { Override, Overrides }
 import ./course { Course }
 import ./formula { Formula, Handicap }
 import ./samples { card_of, date, flat_card, override_of }
@@ -72,6 +72,21 @@ test "later golf never rewrites an earlier handicap" (seed: u32, day: TestDay) {
   now = season.on(season_days)
   expect now.timeline.revisions.filter(revision => revision.day <= then.today)
     == then.timeline.revisions
+}
+
+test "resetting the low changes nothing before its first day" (seed: u32) {
+  season = season_from(seed)
+  last = season.overrides.all.last() else return
+  var flipped = Overrides.new()
+  for each in season.overrides.all {
+    flipped.add(Override { ..each, resets_low: each.resets_low != (each == last) })
+  }
+
+  earlier = [season, Season { ..season, overrides: flipped }].map(each => {
+    each.on(season_days).timeline.revisions.filter(revision => revision.day <= last.first_day())
+  })
+
+  expect earlier[0] == earlier[1]
 }
 
 type Few = Int where 0 <= it <= 5

@@ -69,13 +69,16 @@ pub type History {
       if day <= @today and each.covers(day) { @timeline.held_on(day) == each.handicap }
     }
   }
-  // At any other time, no handicap is more than the cap above one that was held recently.
+  // At any other time, no handicap is more than the cap above one that was held recently, unless
+  // the low has been reset since.
   claim every day: Day {
     if day <= @today
         and @overrides.all.all(each => not each.covers(day))
         and @timeline.held_on(day) is some(held) {
       every earlier: Day {
-        if day - @formula.low_days <= earlier < day and @timeline.held_on(earlier) is some(before) {
+        if day - @formula.low_days <= earlier < day
+            and not rules.is_reset(@overrides.all, earlier, day - 1)
+            and @timeline.held_on(earlier) is some(before) {
           held <= before + @formula.hard_cap
         }
       }
@@ -93,7 +96,7 @@ spec fn is_explained(revision: Revision, career: Career, ledger: Ledger) -> Bool
   if day <= before_the_calendar { return false }
 
   recent = ledger.recent(formula)
-  low = career.lowest(day - formula.low_days, day - 1)
+  low = career.low_on(day - 1)
   is_due = career.set_on(day) is none and career.revised_by(day, ledger) == revision.handicap.units
   match revision.basis {
     :results(best, applied) => is_due and applied.low?.units == low and best.is_of(recent, formula)
@@ -150,10 +153,13 @@ pub fn History.handicap(self) -> Tenths? { @timeline.held_on(@today) }
 
 // Returns the low that would limit a revision tomorrow morning.
 pub fn History.recent_low(self) -> Tenths? {
-  claim result?.units == @career().lowest(@today + 1 - @formula.low_days, @today)
+  claim result?.units == @career().low_on(@today)
 
-  proof lowest_is_least(@career(), @today + 1 - @formula.low_days, @today)
-  @timeline.lowest(@today + 1 - @formula.low_days, @today)
+  var first = @today + 1 - @formula.low_days
+  if @overrides.last_reset(@today) is some(reset) { first = max(first, reset) }
+
+  proof lowest_is_least(@career(), @today, @today)
+  @timeline.lowest(first, @today)
 }
 
 // Returns the handicap that would be held tomorrow, if this were today's only round.
@@ -273,11 +279,12 @@ spec fn History.follows_rules(self, revision: Revision?, ledger: Ledger) -> Bool
   }
 }
 
-// Says that tomorrow's handicap is the committee's, or else within the cap above each recent one.
+// Says that tomorrow's handicap is the committee's, or else within the cap above each one that
+// counts toward the low.
 spec fn History.keeps_cap(self, revision: Revision?) -> Bool {
   next = (revision?.handicap else @timeline.held_on(@today)) else return true
   @career().set_on(@today + 1) is not none or every day: Day {
-    if @today + 1 - @formula.low_days <= day <= @today and @timeline.held_on(day) is some(before) {
+    if @career().counts(day, @today) and @timeline.held_on(day) is some(before) {
       next <= before + @formula.hard_cap
     }
   }

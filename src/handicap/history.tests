@@ -1,6 +1,6 @@
 import ./committee { Override }
 import ./course { Course }
-import ./formula { Cut, Pick }
+import ./formula { Cut, Handicap, Pick }
 import ./samples { card_of, date, flat, flat_card, override_of }
 
 // The handicap is just the latest result, so only the brakes hold it back.
@@ -79,6 +79,25 @@ test "a handicap that the committee cut becomes the low" {
   history =
     replay([flat_card(0, 20)], overrides_of([override_of(10, 10, 8.0)]), latest_only, date(30))
   expect history.handicaps() == [(1, 20.0), (10, 8.0), (11, 13.0)]
+}
+
+fn reset_of(first: Int, last: Int, handicap: Handicap) -> Override {
+  Override { ..override_of(first, last, handicap), resets_low: true }
+}
+
+test "a later override doesn't bring back a low that was reset" {
+  overrides = overrides_of([override_of(20, 20, 40.0), reset_of(10, 10, 22.0)])
+  history = replay([flat_card(0, 10), flat_card(10, 30)], overrides, latest_only, date(30))
+  expect history.handicaps() == [(1, 10.0), (10, 22.0), (11, 27.0), (20, 40.0), (21, 27.0)]
+}
+
+test "the latest reset to have started counts, in whatever order they're listed" {
+  resets = [reset_of(10, 19, 20.0), reset_of(20, 29, 30.0), reset_of(30, 999, 25.0)]
+  overrides = overrides_of(each(resets, resets.reversed()))
+  lows = [9, 10, 19, 20, 29, 30].map(
+    day => replay([flat_card(0, 10)], overrides, latest_only, date(day)).recent_low()
+  )
+  expect lows == [10.0, 20.0, 20.0, 30.0, 30.0, 25.0]
 }
 
 test "an override wins on the morning after a round, and one can follow another" {

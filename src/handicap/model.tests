@@ -41,9 +41,8 @@ fn model_average(results: [Int], formula: Formula) -> Int? {
   nearest(recent[..pick.best].sum() * formula.percent, pick.best * 100) + pick.adjustment.units
 }
 
-fn model_brakes(proposed: Int, mornings: [Int?], formula: Formula) -> Int {
-  low = mornings.last_items(formula.low_days).filter_map(held => held).min()
-    else return min(proposed, formula.maximum.units)
+fn model_brakes(proposed: Int, recent_low: Int?, formula: Formula) -> Int {
+  low = recent_low else return min(proposed, formula.maximum.units)
   rise = proposed - low
   excess = max(rise - formula.soft_cap.units, 0)
   softened = rise - excess + nearest(excess * formula.soft_percent, 100)
@@ -63,16 +62,24 @@ fn set_on(season: Season, day: Int) -> Int? {
 // `rounds` are numbered from 1.
 pub data ModelCut { day: Int, rounds: List<Int>, tenths: Int }
 
-// The handicap on each morning from day 0 on, and the cuts that were earned.
-pub data Modeled { mornings: List<Int?>, cuts: List<ModelCut> }
+// The handicap on each morning from day 0 on, the low on each but the last, and the cuts earned.
+pub data Modeled { mornings: List<Int?>, lows: List<Int?>, cuts: List<ModelCut> }
 
 pub fn modeled(season: Season, last_day: Int) -> Modeled {
   formula = season.formula
   var mornings: List<Int?> = [set_on(season, 0)]
   var results = List<Int>(), part_holes = 0, part_total = 0
   var round = 0, part_rounds = List<Int>(), rounds_of = List<List<Int>>(), earned = List<ModelCut>()
+  var counting = List<Int?>(), lows = List<Int?>()
   for day in 0..last_day {
     held = mornings[day]
+    if season.overrides.all.any(each => each.resets_low and each.from == date(day)) {
+      counting.clear()
+    }
+
+    counting.push(held)
+    lows.push(counting.last_items(formula.low_days).filter_map(each => each).min())
+
     results_before = results.size
     for card in season.cards.filter(each => each.date == date(day)) {
       round += 1
@@ -117,13 +124,13 @@ pub fn modeled(season: Season, last_day: Int) -> Modeled {
     var next = held
     if results.size > results_before or set_on(season, day) is not none {
       proposed = model_average(results, formula) else set_on(season, day)
-      if proposed is some(value) { next = model_brakes(value, mornings, formula) }
+      if proposed is some(value) { next = model_brakes(value, lows[day], formula) }
     }
 
     mornings.push(set_on(season, day + 1) else next)
   }
 
-  Modeled { mornings, cuts: earned }
+  Modeled { mornings, lows, cuts: earned }
 }
 
 test "every morning's handicap matches the model's" (seed: u32) {
@@ -133,6 +140,17 @@ test "every morning's handicap matches the model's" (seed: u32) {
   actual =
     List.filled_by(last_day + 1, day => history.timeline.held_on(date(day).day_number())?.units)
   expect actual == modeled(season, last_day).mornings
+}
+
+test "every morning's low, and the one that each revision names, matches the model's" (seed: u32) {
+  season = season_from(seed)
+  lows = modeled(season, season_days).lows
+  expect List.filled_by(season_days, day => season.on(day).recent_low()?.units) == lows
+  for revision in season.on(season_days).timeline.revisions {
+    if revision.basis is :results(_, limits) | :carried(limits) {
+      expect limits.low?.units == lows[revision.day - 1 - date(0).day_number()]
+    }
+  }
 }
 
 test "the made-up seasons reach every kind of revision" {

@@ -26,6 +26,7 @@ data OverrideEntry {
   until: Date? = none,
   handicap: Handicap,
   reason: Text = "",
+  resets_low: Bool = false,
 }
 
 ClubFile is Json
@@ -50,6 +51,7 @@ fn club_from(file: ClubFile) -> Club {
       until: entry.until,
       handicap: entry.handicap,
       reason: entry.reason,
+      resets_low: entry.resets_low,
     }
 
     club.add_override(entry.player, added)

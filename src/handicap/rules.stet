@@ -245,7 +245,7 @@ pub spec fn Career.revised_by(self, day: Int, ledger: Ledger) -> Int? {
   if not has_new_result and @set_on(day - 1) is none { return none }
 
   proposed = try (average_of_best(ledger.recent_values(@formula), @formula) else @set_on(day - 1))
-  braked(proposed, @lowest(day - @formula.low_days, day - 1), @formula)
+  braked(proposed, @low_on(day - 1), @formula)
 }
 
 // Returns the results that there were on that morning. A day's cards count in the order given.
@@ -300,12 +300,32 @@ pub spec fn Career.cards_before(self, day: Int) -> [Card] {
   @cards_before(day - 1) + @cards_on(day - 1)
 }
 
-// Returns the lowest handicap that was held on the mornings from `first` through `last`.
-pub spec fn Career.lowest(self, first: Int, last: Int) -> Int? {
+// Returns the recent low on that morning, which limits a revision on the next.
+pub spec fn Career.low_on(self, today: Int) -> Int? {
+  decreases (max(today - before_the_calendar, 0), 5)
+
+  @lowest(today, today)
+}
+
+// Returns the lowest handicap of the mornings through `last` that count toward today's low.
+pub spec fn Career.lowest(self, today: Int, last: Int) -> Int? {
   decreases (max(last - before_the_calendar, 0), 3)
 
-  if last < first or last <= before_the_calendar { return none }
-  earlier = @lowest(first, last - 1)
+  if last <= before_the_calendar { return none }
+  earlier = @lowest(today, last - 1)
+  if not @counts(last, today) { return earlier }
   held = @held_on(last) else return earlier
   min(held, earlier else held)
+}
+
+// Says that a morning counts toward the recent low on the morning of `today`.
+pub spec fn Career.counts(self, morning: Int, today: Int) -> Bool {
+  today - @formula.low_days < morning <= today and not is_reset(@overrides, morning, today)
+}
+
+// Says that an override that resets the low has started since that morning.
+pub spec fn is_reset(overrides: [Override], morning: Int, today: Int) -> Bool {
+  any each in overrides {
+    each.resets_low and morning < each.from.day_number() <= today
+  }
 }

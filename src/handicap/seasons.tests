@@ -2,7 +2,7 @@
 // formulas' windows short, so that results drop out, lows expire and every brake gets used.
 import random { Rng }
 import ./card { Card, Score }
-import ./committee { Overrides }
+import ./committee { Override, Overrides }
 import ./course { Course }
 import ./formula { Cut, Formula, Pick }
 import ./history { History, replay }
@@ -31,7 +31,8 @@ pub fn season_from(seed: u32) -> Season {
   var overrides = Overrides.new(), first = rng.below(2 * season_days)
   while first <= season_days {
     last = first + rng.below(12)
-    overrides.add(override_of(first, last, Tenths.units(rng.below(700) - 100)))
+    plain = override_of(first, last, Tenths.units(rng.below(700) - 100))
+    overrides.add(Override { ..plain, resets_low: rng.below(2) == 0 })
     first = last + 1 + rng.below(2) * rng.below(season_days)
   }
 

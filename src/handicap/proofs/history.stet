@@ -1,18 +1,22 @@
 // Why a replay, which sorts the cards and skips quiet days, agrees with rules.stet, which doesn't.
 part of history
 
-proof fn lowest_is_least(career: Career, first: Int, last: Int) {
-  claim every day in first..=last {
-    if career.held_on(day) is some(held) { career.lowest(first, last) is some(low) and low <= held }
+proof fn lowest_is_least(career: Career, today: Int, last: Int) {
+  claim every day in before_the_calendar..=last {
+    if career.counts(day, today) and career.held_on(day) is some(held) {
+      career.lowest(today, last) is some(low) and low <= held
+    }
   }
 
-  claim if career.lowest(first, last) is some(low) {
-    any day in first..=last { career.held_on(day) == low }
+  claim if career.lowest(today, last) is some(low) {
+    any day in before_the_calendar..=last {
+      career.counts(day, today) and career.held_on(day) == low
+    }
   }
 
   decreases max(last - before_the_calendar, 0)
 
-  if last > before_the_calendar { lowest_is_least(career, first, last - 1) }
+  if last > before_the_calendar { lowest_is_least(career, today, last - 1) }
 }
 
 proof fn quiet_days_change_nothing(career: Career, first: Int, last: Int) {

@@ -27,7 +27,7 @@ proof fn one_more_card(before: Career, after: Career, card: Card) {
     == before.held_after(day, rules.scored(card, before.held_on(day), before.formula))
 
   past_is_settled(before, after, day, day)
-  lowest_is_settled(before, after, day, day + 1 - before.formula.low_days, day)
+  lowest_is_settled(before, after, day, day, day)
   prove after.cards_on(day) == [card]
   prove after.ledger_on(day + 1)
     == before.ledger_after(day, [rules.scored(card, before.held_on(day), before.formula)])
@@ -42,21 +42,21 @@ proof fn past_is_settled(a: Career, b: Career, end: Int, day: Int) {
 
   if day > before_the_calendar {
     past_is_settled(a, b, end, day - 1)
-    lowest_is_settled(a, b, end, day - a.formula.low_days, day - 1)
+    lowest_is_settled(a, b, end, day - 1, day - 1)
     filter_keeps_a_day(a.cards, end, day - 1)
     filter_keeps_a_day(b.cards, end, day - 1)
     prove a.cards_on(day - 1) == b.cards_on(day - 1)
   }
 }
 
-proof fn lowest_is_settled(a: Career, b: Career, end: Int, first: Int, last: Int) {
+proof fn lowest_is_settled(a: Career, b: Career, end: Int, today: Int, last: Int) {
   require agree_before(a, b, end), last <= end
   decreases (max(last - before_the_calendar, 0), 1)
 
-  claim a.lowest(first, last) == b.lowest(first, last)
+  claim a.lowest(today, last) == b.lowest(today, last)
 
   if last > before_the_calendar {
     past_is_settled(a, b, end, last)
-    lowest_is_settled(a, b, end, first, last - 1)
+    lowest_is_settled(a, b, end, today, last - 1)
   }
 }
