@@ -45,7 +45,8 @@ Below the header, a row whose cells are all empty or white space is skipped, but
   member is refused, and so are two that match. Without `members`, any new name is a new player.
 - `overrides` each have a `player`, a `handicap` and a first day, `from`. They may have a last day,
   `until`, a `reason`, and `resets_low` (step 7), which is false by default.
-- `formula` has any of the settings below. Their defaults follow the World Handicap System.
+- `formula` has any of the settings below. Their defaults follow the World Handicap System, apart
+  from `low_after`.
 
 ## How a handicap is worked out
 Handicaps are in whole tenths, and are negative for a player who is better than scratch. **There is
@@ -69,6 +70,9 @@ and -1.25 becomes -1.2. The defaults are in parentheses.
    than `hard_cap` (5.0) above it, or above `maximum` (54.0).
    - From the first day of an override with `"resets_low": true`, the mornings before that day no
      longer count toward the low, even after it has ended.
+   - A morning only counts if the player had at least `low_after` (0) results by then, whoever set
+     the handicap. That can be from 0 to `recent`, and the World Handicap System uses 20.
+   - A morning has to pass both. While none counts, the low is "none", and only `maximum` brakes a rise.
 
 The new handicap is held from the next morning. An override replaces it for the days that it covers.
 [NOTES.md](NOTES.md) has the finer points.

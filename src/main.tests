@@ -368,3 +368,33 @@ test "the cap holds above a low that was reset, and a target allows for it" with
     expect listed("2026-05-20") == ["Ann 22.0 22.0 6 Flat 94 or better"]
   })
 }
+
+test "a club can wait before it caps a newcomer" with scenarios {
+  with_tool(() => {
+    (low_after, line) = each(
+      (0, "Ann 20.5 16.0 6 Flat 98 or better"),
+      (5, "Ann 21.5 18.0 6 Flat 98 or better"),
+      (6, "Ann 22.0 22.0 6 Flat 98 or better"),
+      (7, "Ann 22.0 none 6 Flat 98 or better"),
+    )
+    write_flat_club(",\"formula\":\{\"low_after\":{low_after}}")
+    write_scores(
+      [1, 2, 3, 4, 5, 6].map(day => may_row(day, "Ann", if day == 1 { 90 } else { 100 }))
+    )
+    expect listed("2026-05-04")[0].starts_with("Ann 16.0 ")
+    expect listed("2026-05-05")[0].starts_with("Ann 17.0 ")
+    expect listed("2026-05-06")[0].starts_with("Ann 18.0 ")
+    expect listed("2026-05-07") == [line]
+  })
+}
+
+test "a low_after that's out of range exits with 1" with scenarios {
+  with_tool(() => {
+    (low_after, message) = each(
+      (21, `"formula": low_after can't be more than recent`),
+      (-1, `"formula.low_after": must be at least 0`),
+    )
+    write_flat_club(",\"formula\":\{\"low_after\":{low_after}}")
+    expect run_command("list club scores") == failed(1, "club: {message}")
+  })
+}

@@ -1,4 +1,5 @@
-// The numbers that a club chooses. The defaults follow the World Handicap System.
+// The numbers that a club chooses. The defaults follow the World Handicap System, except that its
+// `low_after` is 20.
 import ./course { Slope }
 import ./rules
 import ./tenths { Tenths }
@@ -11,6 +12,7 @@ pub type Days = Int where 1 <= it <= 4_000_000  // More than the whole calendar.
 pub type Percent = Int where 0 <= it <= 100
 
 pub type Count = Int where it >= 1
+pub type CountFromZero = Int where it >= 0
 
 // With at least `results` recent results, the `best` are averaged, and `adjustment` is added.
 pub data Pick { results: Count, best: Count, adjustment: Handicap = 0.0 }
@@ -48,6 +50,8 @@ pub data Formula {
   cuts: List<Cut> = [Cut { margin: 7.0, cut: 1.0 }, Cut { margin: 10.0, cut: 2.0 }],
   // The recent low is the lowest handicap that was held on this many mornings before a revision.
   low_days: Days = 365,
+  // A morning only counts toward the low if the player had at least this many results by then.
+  low_after: CountFromZero = 0,
   // Of a rise that's more than `soft_cap` above the recent low, only `soft_percent` is kept.
   soft_cap: Margin = 3.0,
   soft_percent: Percent = 50,
@@ -56,6 +60,7 @@ pub data Formula {
 }
   where not picks.is_empty(), "a formula needs at least one pick",
     picks.all(pick => pick.results <= recent), "a pick can't need more results than are recent",
+    low_after <= recent, "low_after can't be more than recent",
     every i in 1..picks.size { picks[i - 1].results < picks[i].results },
     "picks have to be in rising order of their results"
 

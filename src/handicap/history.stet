@@ -21,6 +21,8 @@ pub type History {
   // In the order that they were played.
   pub readonly rounds: List<Round>,
   pub readonly record: Record,
+  // The first morning by which there were `low_after` results, if there has been one.
+  low_since: Day?,
   // All that `replay` was given. Only claims need them, so they aren't stored.
   pub readonly cards: ProofOnly<List<Card>>,
 }
@@ -33,6 +35,11 @@ pub type History {
     }
   }
   claim every revision in @timeline.revisions { revision.day <= @today }
+  claim if @low_since is some(first) { before_the_calendar <= first <= @today }
+  claim every day in before_the_calendar..=@today {
+    career_of(@cards, @overrides, @formula).has_enough_for_low(day)
+      == (@low_since is some(first) and first <= day)
+  }
   // A new result brings a revision, even if that leaves the handicap as it was.
   claim every day in before_the_calendar + 1..=@today {
     career = career_of(@cards, @overrides, @formula)
@@ -70,13 +77,14 @@ pub type History {
     }
   }
   // At any other time, no handicap is more than the cap above one that was held recently, unless
-  // the low has been reset since.
+  // that was before there were `low_after` results, or the low has been reset since.
   claim every day: Day {
     if day <= @today
         and @overrides.all.all(each => not each.covers(day))
         and @timeline.held_on(day) is some(held) {
       every earlier: Day {
         if day - @formula.low_days <= earlier < day
+            and career_of(@cards, @overrides, @formula).has_enough_for_low(earlier)
             and not rules.is_reset(@overrides.all, earlier, day - 1)
             and @timeline.held_on(earlier) is some(before) {
           held <= before + @formula.hard_cap
@@ -127,6 +135,7 @@ pub fn replay(cards: [Card], overrides: Overrides, formula: Formula, morning: Da
     timeline: Timeline.new(),
     rounds: [],
     record: Record.new(),
+    low_since: if formula.low_after == 0 { before_the_calendar } else { none },
     cards: proof_only(cards),
   }
 
@@ -151,14 +160,13 @@ pub fn replay(cards: [Card], overrides: Overrides, formula: Formula, morning: Da
 // Returns this morning's handicap.
 pub fn History.handicap(self) -> Tenths? { @timeline.held_on(@today) }
 
-// Returns the low that would limit a revision tomorrow morning.
+// Returns the low that would limit a revision tomorrow morning, or none if no morning counts.
 pub fn History.recent_low(self) -> Tenths? {
   claim result?.units == @career().low_on(@today)
 
-  var first = @today + 1 - @formula.low_days
-  if @overrides.last_reset(@today) is some(reset) { first = max(first, reset) }
-
   proof lowest_is_least(@career(), @today, @today)
+  var first = max(@today + 1 - @formula.low_days, try @low_since)
+  if @overrides.last_reset(@today) is some(reset) { first = max(first, reset) }
   @timeline.lowest(first, @today)
 }
 
@@ -218,6 +226,9 @@ fn History.play_day(edit self, cards: [Card]) {
   @record = record
   @rounds.extend(rounds)
   @today += 1
+
+  // `low_after` is at most `recent`, so the results that have dropped out needn't be counted.
+  if @low_since is none and @record.recent.size >= @formula.low_after { @low_since = @today }
 }
 
 // Returns the record that playing these rounds today would leave, and the revision that would then

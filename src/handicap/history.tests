@@ -100,6 +100,31 @@ test "the latest reset to have started counts, in whatever order they're listed"
   expect lows == [10.0, 20.0, 20.0, 30.0, 30.0, 25.0]
 }
 
+fn lows_on(days: [Int], cards: [Card], overrides: [Override], low_after: Size) -> List<Tenths?> {
+  formula = Formula { low_after }
+  days.map(day => replay(cards, overrides_of(overrides), formula, date(day)).recent_low())
+}
+
+test "the committee's figure counts toward the low from the morning after enough results" {
+  // Her second result takes two rounds. No handicap is revised on the morning after it.
+  cards = [flat_card(1, 20), flat_card(2, 10, holes: 9), flat_card(4, 10, holes: 9)]
+  set = override_of(0, each(0, 99), 18.0)
+  expect lows_on([0, 2, 3, 4, 5, 50], cards, [set], 2) == [none, none, none, none, 18.0, 18.0]
+}
+
+test "a morning needs both enough results and no reset since" {
+  cards = [flat_card(5, 20), flat_card(25, 20)]
+  overrides = [reset_of(0, 9, 10.0), override_of(10, 19, 20.0), reset_of(20, 29, 30.0)]
+  expect lows_on([5, 6, 19, 20], cards, overrides, 1) == [none, 10.0, 10.0, 30.0]
+  expect lows_on([19, 20, 25, 26], cards, overrides, 2) == [none, none, none, 30.0]
+}
+
+test "while no morning counts, only the maximum brakes a rise" {
+  formula = Formula { ..latest_only, recent: 20, low_after: 20, maximum: 40.0 }
+  history = replay([flat_card(0, 45)], overrides_of([override_of(2, 2, 5.0)]), formula, date(3))
+  expect history.handicaps() == [(1, 40.0), (2, 5.0), (3, 40.0)]
+}
+
 test "an override wins on the morning after a round, and one can follow another" {
   overrides = overrides_of([override_of(6, none, 7.0), override_of(1, 5, 9.0)])
   history = replay([flat_card(0, 20), flat_card(8, 2)], overrides, latest_only, date(9000))

@@ -16,7 +16,7 @@ fn Limited.lower_to(edit self, ceiling: Tenths, brake: Brake) {
   if @handicap > ceiling { self = Limited { handicap: ceiling, brake } }
 }
 
-// `low` is the recent low, or none for a player's first handicap.
+// `low` is the recent low, or none if no morning counts toward it, as for a first handicap.
 pub fn apply(proposed: Tenths, low: Tenths?, formula: Formula) -> Limited {
   claim result.handicap.units == rules.braked(proposed.units, low?.units, formula)
   claim result.handicap <= formula.maximum

@@ -77,7 +77,7 @@ pub fn modeled(season: Season, last_day: Int) -> Modeled {
       counting.clear()
     }
 
-    counting.push(held)
+    counting.push(if results.size >= formula.low_after { held } else { none })
     lows.push(counting.last_items(formula.low_days).filter_map(each => each).min())
 
     results_before = results.size

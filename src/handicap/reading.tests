@@ -37,6 +37,7 @@ test "the defaults are those in README.md" {
     percent: 100,
     cuts: [Cut { margin: 7.0, cut: 1.0 }, Cut { margin: 10.0, cut: 2.0 }],
     low_days: 365,
+    low_after: 0,
     soft_cap: 3.0,
     soft_percent: 50,
     hard_cap: 5.0,
@@ -48,7 +49,7 @@ test "every setting of a formula is read" {
     "standard_slope": 120, "hole_cap": 3, "maximum": 36, "recent": 10, "percent": 96,
     "picks": [\{"results": 3, "best": 1, "adjustment": -2.0}, \{"results": 7, "best": 2}],
     "cuts": [\{"margin": 6.5, "cut": 0.5}],
-    "low_days": 90, "soft_cap": 1.5, "soft_percent": 25, "hard_cap": 2.5
+    "low_days": 90, "low_after": 4, "soft_cap": 1.5, "soft_percent": 25, "hard_cap": 2.5
     """
   expect formula_from(members) == Formula {
     standard_slope: 120,
@@ -59,6 +60,7 @@ test "every setting of a formula is read" {
     percent: 96,
     cuts: [Cut { margin: 6.5, cut: 0.5 }],
     low_days: 90,
+    low_after: 4,
     soft_cap: 1.5,
     soft_percent: 25,
     hard_cap: 2.5,
@@ -179,6 +181,15 @@ test "a formula that can't work is refused" {
 
 fn course_error(good: Str, bad: Str) -> Text {
   club_error(club_json(course: pitch.replace(good, bad)))
+}
+
+test "low_after is a whole number from 0 to recent" {
+  expect formula_error(each(`"low_after":0`, `"low_after":20`, `"low_after":30,"recent":30`))
+    == "accepted"
+  expect formula_error(`"low_after":null`) == `"formula.low_after": is null`
+  expect formula_error(`"low_after":21`) == `"formula": low_after can't be more than recent`
+  expect formula_error("\"low_after\":{each("-1", "2.5", `"5"`, "true")}")
+    .starts_with(`"formula.low_after": must be`)
 }
 
 test "a course that can't be played is refused" {

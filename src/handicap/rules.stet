@@ -320,7 +320,17 @@ pub spec fn Career.lowest(self, today: Int, last: Int) -> Int? {
 
 // Says that a morning counts toward the recent low on the morning of `today`.
 pub spec fn Career.counts(self, morning: Int, today: Int) -> Bool {
-  today - @formula.low_days < morning <= today and not is_reset(@overrides, morning, today)
+  decreases (max(morning - before_the_calendar, 0), 2)
+
+  today - @formula.low_days < morning <= today
+    and @has_enough_for_low(morning)
+    and not is_reset(@overrides, morning, today)
+}
+
+pub spec fn Career.has_enough_for_low(self, morning: Int) -> Bool {
+  decreases (max(morning - before_the_calendar, 0), 1)
+
+  @ledger_on(morning).results.size >= @formula.low_after
 }
 
 // Says that an override that resets the low has started since that morning.

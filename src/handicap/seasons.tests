@@ -56,6 +56,7 @@ fn some_formula(edit rng: Rng) -> Formula {
       cut: Tenths.units(rng.below(25)),
     }),
     low_days: 1 + rng.below(30),
+    low_after: rng.below(2) * rng.below(recent + 1),
     soft_cap: Tenths.units(rng.below(40)),
     soft_percent: rng.below(101),
     hard_cap: Tenths.units(rng.below(60)),
