@@ -150,7 +150,16 @@ spec fn Club.overrides_of(self, key: Str) -> [Override] {
 // Two names match if they differ only in their case, their white space or the kind of apostrophe.
 // Any run of white space inside a name is like one space, but isn't like none.
 fn name_key(name: Str) -> Text {
-  unicode.name_key(unicode.words(name).join(" ").replace("’", "'"))
+  var plain = ""
+  for char in name.chars {
+    if not char.is_space() {
+      plain.push_char(if char == '’' { '\'' } else { char })
+    } else if not plain.ends_with(" ") {
+      plain.push(' ')
+    }
+  }
+
+  unicode.name_key(plain)
 }
 
 fn key_of(name: Str) -> Text fails Problem {
