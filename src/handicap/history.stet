@@ -221,6 +221,8 @@ fn History.play_day(edit self, cards: [Card]) {
     == cards.map(card => rules.scored(card, held?.units, @formula))
   prove record.ledger() == @career().ledger_on(@today + 1)
   prove (revision?.handicap else held)?.units == @career().held_on(@today + 1)
+  prove @career().has_enough_for_low(@today + 1) == (record.recent.size >= @formula.low_after)
+  prove if @career().has_enough_for_low(@today) { @career().has_enough_for_low(@today + 1) }
 
   if revision is some(due) { @timeline.add(due) }
   @record = record

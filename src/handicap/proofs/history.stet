@@ -29,7 +29,7 @@ proof fn quiet_days_change_nothing(career: Career, first: Int, last: Int) {
   decreases last - first
 
   claim career.cards_before(last) == career.cards_before(first)
-  claim career.ledger_on(last) == career.ledger_on(first)
+  claim every day in first..=last { career.ledger_on(day) == career.ledger_on(first) }
   claim every day in first..=last { career.held_on(day) == career.held_on(first) }
   claim every day in first + 1..=last {
     career.set_on(day) is not none or career.revised_by(day, career.ledger_on(day)) is none
