@@ -15,16 +15,15 @@ None.
 7. If my only round that day makes the score that I was told I need, my handicap doesn't rise. One
    stroke more, and it does.
 8. Every card in the file is counted under the right golfer, or the file is refused.
-9. Without `resets_low` or `low_after`, every morning within `low_days` counts toward my low.
 
 ## Other rules
 - A handicap is revised only on the morning after a new result, and when an override starts or ends.
   It doesn't drift while a player is away, even when their old low expires.
-- An override's mornings count toward the low like any others. One with `resets_low` leaves out the
-  mornings before it from its first day on, and for good. It changes no earlier handicap.
-- The results that `low_after` counts are from cards dated before the morning, whoever set the
-  handicap. Rounds that are joined are one result, and one that's waiting is none.
-- While no morning counts, the low is "none", and only `maximum` brakes a rise.
+- An override's own mornings count toward the low like any others. One that resets the low changes no
+  earlier handicap, and a later override doesn't bring the old low back.
+- The results that `low_after` counts are from cards dated before the morning. Rounds that are joined
+  are one result, and one that's waiting is none. A reset doesn't start the count again.
+- The Low in `list` includes that morning, so it's the low that would limit tomorrow's revision.
 - Any card with fewer than 18 holes played is a partial round. No score is made up for the other
   holes, so a card of 17 holes waits for another partial round, however long.
 - One day's cards were played in the order listed. That decides which partial rounds are joined and

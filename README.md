@@ -72,7 +72,8 @@ and -1.25 becomes -1.2. The defaults are in parentheses.
      longer count toward the low, even after it has ended.
    - A morning only counts if the player had at least `low_after` (0) results by then, whoever set
      the handicap. That can be from 0 to `recent`, and the World Handicap System uses 20.
-   - A morning has to pass both. While none counts, the low is "none", and only `maximum` brakes a rise.
+   - A morning has to pass both. While no morning counts, the low is "none", and only `maximum`
+     brakes a rise.
 
 The new handicap is held from the next morning. An override replaces it for the days that it covers.
 [NOTES.md](NOTES.md) has the finer points.
@@ -112,7 +113,8 @@ code. These are proved for every replay that returns, whatever the formula, card
 - **Every morning's handicap is exactly the one that those steps give.** So each playing handicap,
   differential, joined result, average and soft cap is rounded once, by the one rule.
 - On a day with no override, a handicap is at most `hard_cap` above each one that was held on the
-  `low_days` mornings before.
+  `low_days` mornings before, leaving out those with fewer than `low_after` results or before a reset.
+- A history's recent low, and the low that each revision names, are the ones that step 7 gives.
 - On a day with an override, the handicap is the committee's. Its first day has a revision that says so.
 - Every card dated before the morning asked for is scored once, by the handicap held on the morning
   that it was played. One day's cards count in the order given.
@@ -126,16 +128,18 @@ code. These are proved for every replay that returns, whatever the formula, card
   then the next morning's replay raises their handicap just when its adjusted score is above the
   target. With "any score" it never rises, and with "no score is low enough" it always does. A target
   says nothing about a day with two rounds, or a card with holes left out.
-- A `Club` replays just the cards and overrides that it accepted under that player's name.
+- A `Club` replays just the cards and overrides that it accepted under that player's name. One that
+  was given its members has just those players, and accepts nothing for anyone else.
 
 These are only tested:
 - That rules.stet says what this page does. The code is also compared with worked examples, and with a
   separate plain model on made-up seasons, morning by morning.
 - The defaults, including every row of the usual picks.
 - Which brake and which cuts a revision names, and which of two equal results is shown as counting.
-- That a club accepts good cards and overrides, and which spellings are the same name.
-- Reading the files, printing the reports and the command itself. The proofs start at a `Club` and
-  stop at a `History` or a `Target`.
+- That a club accepts good cards, overrides and members, that it refuses a blank or repeated member,
+  and which spellings are the same name.
+- Reading the files, including that no row is lost, printing the reports and the command itself. The
+  proofs start at a `Club` and stop at a `History` or a `Target`.
 
 Numbers are checked against their ranges as they're read. Overflow and indexes are checked at run
 time, and it isn't proved that a replay always returns. A million cards take about 2 seconds and
