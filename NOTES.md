@@ -9,12 +9,17 @@ None.
    results, and that isn't before the start of an override that has reset my low.
 2. Every round that I play on one day is judged by the handicap that I held that morning.
 3. My handicap is in whole tenths, and everything is rounded one way: to the nearest, halves upward.
-4. One disastrous hole never counts for more than its cap, and no hole for more than I took.
+4. One disastrous hole never counts toward my handicap for more than its cap, and no hole for more
+   than I took.
 5. My handicap comes from my best recent results, and no round of mine is lost or counted twice.
 6. While an override is in force, I hold exactly the handicap that the committee set.
 7. If my only round that day makes the score that I was told I need, my handicap doesn't rise. One
    stroke more, and it does.
 8. Every card in the file is counted under the right golfer, or the file is refused.
+9. In a competition, I'm never placed below someone whom I beat, on total or countback, whoever handed
+   in their card first.
+10. No card or override dated after a competition changes its scores or places.
+11. A competition card counts toward my handicap exactly like any other.
 
 ## Other rules
 - A handicap is revised only on the morning after a new result, and when an override starts or ends.
@@ -46,9 +51,9 @@ None.
   a player who is told "any score" can still go up after 36 holes.
 - A target is for all of a course's holes. On a short course it's "any score" if the round would only
   wait to be joined.
-- Names of players and courses match whatever their case or the space around them. Any run of white
-  space inside one matches one space, and ’ matches '. White space is Unicode's, which has the
-  no-break space but not the zero-width one.
+- Names of players, courses and competitions match whatever their case or the space around them. Any
+  run of white space inside one matches one space, and ’ matches '. White space is Unicode's, which
+  has the no-break space but not the zero-width one.
 - Without `members`, a player is spelled as in their first override, or else as on their first card
   in the file. A `members` of null is the same as none.
 - One bad card refuses the whole file. So does an unknown setting or field in the club's JSON, while
@@ -56,3 +61,15 @@ None.
 - A line break is an LF or a CR. A line ends with LF or CR LF, so any other CR refuses the file.
 - Numbers have wide ranges: strokes and slopes are 1 to 999, pars 1 to 9, ratings 1 to 200, and
   handicaps that the club gives are -200 to 200.
+- An empty list of `competitions` or `divisions` is the same as none, and so is a `limit` of null. A
+  competition may name one course twice.
+- A `competition` cell of only white space is blank. Two columns of that name refuse the file, unless
+  the club lists no competitions.
+- A result sheet doesn't depend on today's date, so it also counts a card that's dated in the future.
+- A round for which nobody has a card is still missed once somebody has one for a later round. So take
+  a round that was called off out of `dates`, or everyone is "no return".
+- Name order on a sheet is the order of `list`.
+- Everyone who shares a place shows the countback step that beat the next place down. It's the step
+  for the whole field, and none is shown for a place in a division.
+- A player who isn't placed has no total, but their rounds are shown. So is their division, if they
+  held a handicap on the first round's morning.
