@@ -1,19 +1,24 @@
-// The library's front door: a club, with its formula, its courses and its players' cards.
+// The library's front door: a club, with its formula, courses, competitions and players' cards.
 import time { Date }
 import unicode
 import ./card { Card, Score }
 import ./committee { Override, Overrides }
+import ./competition { Competition }
 import ./course { Course }
 import ./formula { Formula }
 import ./history { History, replay }
 
 pub data Player { name: Text, cards: List<Card> = [], overrides: Overrides = Overrides.new() }
 
+// A competition that the club has accepted.
+data Event { competition: Competition, course_keys: Set<Text> }
+
 // The maps are keyed by `name_key`, so that "ann" doesn't start a second record for "Ann".
 pub type Club {
   pub readonly formula: Formula,
   courses: Map<Text, Frozen<Course>> = Map(),
   players: Map<Text, Player> = Map(),
+  events: Map<Text, Event> = Map(),
   is_members_only: Bool = false,
 }
   // A club that was given its members never gains a player, loses one or respells one.
@@ -34,6 +39,8 @@ pub type Problem =
   | wrong_score_count(holes: Int, scores: Int)
   | nothing_played
   | refused_override(player: Text, from: Date, committee.Refusal)
+  | repeated_competition(Text)
+  | mixed_holes(competition: Text)
 
 pub Problem is Shown {
   fn text(self) -> Text {
@@ -50,6 +57,8 @@ pub Problem is Shown {
         "{player}'s override from {from} ends before it starts"
       :refused_override(player, from, :overlaps(other)) =>
         "{player}'s override from {from} overlaps the one from {other.from}"
+      :repeated_competition(name) => "two competitions are called \"{name}\""
+      :mixed_holes(name) => "the courses of \"{name}\" don't all have the same number of holes"
     }
   }
 }
@@ -93,6 +102,18 @@ pub fn Club.add_course(edit self, take course: Course) fails Problem {
   @courses[key] = Frozen.of(course)
 }
 
+// Add its courses first.
+pub fn Club.add_competition(edit self, take competition: Competition) fails Problem {
+  key = key_of(competition.name)
+  if @events.has(key) { fail :repeated_competition(competition.name) }
+
+  holes = competition.courses.map(name => @course(name).holes())
+  if holes.any(count => count != holes[0]) { fail :mixed_holes(competition.name) }
+
+  course_keys = Set.of(competition.courses.map(name_key))
+  @events[key] = Event { competition, course_keys }
+}
+
 // Cards can be added in any order of dates, but add one day's in the order that they were played.
 // `scores` has an entry for each of the holes.
 pub fn Club.add_card(edit self, player: Str, date: Date, course_name: Str, take scores: List<Score>)
@@ -115,7 +136,7 @@ pub fn Club.add_card(edit self, player: Str, date: Date, course_name: Str, take 
   }
 
   key = @admitted_key(player)
-  course = @courses.get(key_of(course_name)) else fail :unknown_course(course_name)
+  course = @course(course_name)
   if scores.size != course.pars.size { fail :wrong_score_count(course.holes(), scores.size) }
   if scores.all(score => score is :not_played) { fail :nothing_played }
   @players.get_or_insert(key, Player { name: unicode.trim(player) }).cards
@@ -173,6 +194,15 @@ fn Club.admitted_key(self, name: Str) -> Text fails Problem {
   key = key_of(name)
   if @is_members_only and not @players.has(key) { fail :not_a_member(unicode.trim(name)) }
   key
+}
+
+fn Club.course(self, name: Str) -> Frozen<Course> fails Problem {
+  @courses.get(key_of(name)) else fail :unknown_course(name)
+}
+
+// Returns the competitions in the order that they were added.
+pub fn Club.competition_list(self) -> List<Competition> {
+  @events.map((_, event) => event.competition)
 }
 
 // Returns the courses in the order that they were added.

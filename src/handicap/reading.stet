@@ -7,6 +7,7 @@ import unicode
 import ./card { Score, Strokes }
 import ./club { Club }
 import ./committee { Override }
+import ./competition { Competition }
 import ./course { Course }
 import ./formula { Formula, Handicap }
 
@@ -18,6 +19,7 @@ data ClubFile {
   courses: List<Course>,
   members: List<Text>? = none,
   overrides: List<OverrideEntry> = [],
+  competitions: List<Competition> = [],
 }
 
 data OverrideEntry {
@@ -45,6 +47,7 @@ fn club_from(file: ClubFile) -> Club {
   }
 
   for course in file.courses { club.add_course(course) }
+  for competition in file.competitions { club.add_competition(competition) }
   for entry in file.overrides {
     added = Override {
       from: entry.from,

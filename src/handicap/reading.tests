@@ -318,3 +318,72 @@ test "cards with no header are refused" {
   expect cards_error(each("", "2026-02-03,Ann,Pitch,3 3 3\n", ",,,\ndate,player,course,scores\n"))
     == `the first line has to name a column "date"`
 }
+
+const cup = `{"name":"Cup","format":"medal","dates":["2026-05-09"],"courses":["Pitch"]}`
+
+// Putt has Pitch's three holes, and Chip has two.
+fn club_with(competitions: Str) -> Text {
+  chip = `{"name":"Chip","rating":6,"slope":90,"pars":[3,3],"stroke_indexes":[2,1]}`
+  club_json(",\"competitions\":[{competitions}]", "{pitch},{pitch.replace("Pitch", "Putt")},{chip}")
+}
+
+// Returns the cup with these fields as well.
+fn cup_and(fields: Str) -> Text { cup.replace("}", ",{fields}}") }
+
+test "every field of a competition is read, and the last three may be left out" {
+  vase = """
+    \{"name": "Vase", "format": "stableford", "dates": ["2026-01-01", "2026-01-01", "2026-01-03"],
+    "courses": ["putt ", "Pitch"], "allowance": 85, "limit": 28, "divisions": [-0.5, 12.4]}
+    """
+  expect read_club(club_with("{cup},{vase}")).competition_list() == [
+    Competition {
+      name: "Cup",
+      format: :medal,
+      dates: [Date { year: 2026, month: 5, day: 9 }],
+      courses: ["Pitch"],
+      allowance: 95,
+      limit: none,
+      divisions: [],
+    },
+    Competition {
+      name: "Vase",
+      format: :stableford,
+      dates: [samples.date(0), samples.date(0), samples.date(2)],
+      courses: ["putt ", "Pitch"],
+      allowance: 85,
+      limit: 28.0,
+      divisions: [-0.5, 12.4],
+    },
+  ]
+}
+
+fn cup_error(good: Str, bad: Str) -> Text { club_error(club_with(cup.replace(good, bad))) }
+
+test "a competition that can't be played is refused" {
+  expect cup_error("Cup", each("", " \u{a0}")) == "a name can't be blank"
+  expect cup_error(cup, "{cup},{cup.replace("Cup", " cup")}")
+    == `two competitions are called " cup"`
+  expect cup_error("Pitch", "Links") == `there's no course called "Links"`
+  expect cup_error(`"Pitch"`, `"Pitch","Putt","Chip"`)
+    == `the courses of "Cup" don't all have the same number of holes`
+  expect cup_error(`"Pitch"`, "") == `"competitions[0]": a competition needs at least one course`
+  expect cup_error(`"2026-05-09"`, "") == `"competitions[0]": a competition needs at least one date`
+  expect cup_error(`"2026-05-09"`, `"2026-05-01","2026-05-10","2026-05-09"`)
+    == `"competitions[0]": a competition's dates have to be in order`
+  expect cup_error(`"medal"`, each(`"match"`, `"Medal"`, "0", "null"))
+    .starts_with(`"competitions[0].format": `)
+  expect cup_error(`"format":"medal",`, "") == `"competitions[0].format": is needed`
+}
+
+test "a competition's options are accepted to the ends of their ranges, and no further" {
+  (name, accepted, refused) = each(
+    ("allowance", ["0", "100"], ["-1", "101"]),
+    ("allowance", ["1", "99"], ["92.5", "null"]),
+    ("limit", ["-200", "null"], ["200.1", "28.05"]),
+    ("divisions", ["[]", "[12.4,12.5]"], ["[12.4,12.4]", "[1,20.4,12.4]"]),
+  )
+  end = each(0, 1)
+  expect club_error(club_with(cup_and("\"{name}\":{accepted[end]}"))) == "accepted"
+  expect club_error(club_with(cup_and("\"{name}\":{refused[end]}"))).starts_with(`"competitions[0]`)
+  expect club_error(club_with(cup_and(`"alowance":90`))).contains("alowance")
+}
