@@ -10,8 +10,13 @@ import ./history { History, replay }
 
 pub data Player { name: Text, cards: List<Card> = [], overrides: Overrides = Overrides.new() }
 
-// A competition that the club has accepted.
-data Event { competition: Competition, course_keys: Set<Text> }
+// A competition that the club has accepted, and what's been entered in it.
+data Event {
+  competition: Competition,
+  course_keys: Set<Text>,
+  // By the player's key and the round, from 0. Each is also among that player's own cards.
+  cards: Map<(Text, Size), Card> = Map(),
+}
 
 // The maps are keyed by `name_key`, so that "ann" doesn't start a second record for "Ann".
 pub type Club {
@@ -41,6 +46,10 @@ pub type Problem =
   | refused_override(player: Text, from: Date, committee.Refusal)
   | repeated_competition(Text)
   | mixed_holes(competition: Text)
+  | unknown_competition(Text)
+  | wrong_course(competition: Text, course: Text)
+  | wrong_date(competition: Text, Date)
+  | too_many_cards(competition: Text, player: Text, Date)
 
 pub Problem is Shown {
   fn text(self) -> Text {
@@ -59,6 +68,11 @@ pub Problem is Shown {
         "{player}'s override from {from} overlaps the one from {other.from}"
       :repeated_competition(name) => "two competitions are called \"{name}\""
       :mixed_holes(name) => "the courses of \"{name}\" don't all have the same number of holes"
+      :unknown_competition(name) => "there's no competition called \"{name}\""
+      :wrong_course(name, course) => "\"{name}\" isn't played on \"{course}\""
+      :wrong_date(name, date) => "\"{name}\" has no round on {date}"
+      :too_many_cards(name, player, date) =>
+        "{player} has more cards on {date} than \"{name}\" has rounds"
     }
   }
 }
@@ -143,6 +157,34 @@ pub fn Club.add_card(edit self, player: Str, date: Date, course_name: Str, take 
     .push(Card { date, course, scores })
 }
 
+// Adds a card as `add_card` does, and enters it as the player's next round of that date.
+pub fn Club.enter_card(
+  edit self,
+  competition: Str,
+  player: Str,
+  date: Date,
+  course_name: Str,
+  take scores: List<Score>,
+) fails Problem {
+  key = @admitted_key(player)
+  round = @event(competition).next_round(player, date, course_name)
+  @add_card(player, date, course_name, scores)
+  added = @players[key].cards.last() else panic("the card has just been added")
+  @events[name_key(competition)].cards[(key, round)] = added
+}
+
+// Returns the first round on that date for which the player has no card.
+fn Event.next_round(self, player: Str, date: Date, course_name: Str) -> Size fails Problem {
+  (name, dates, key) = (@competition.name, @competition.dates, name_key(player))
+  if not @course_keys.has(key_of(course_name)) { fail :wrong_course(name, course_name) }
+  if not dates.has(date) { fail :wrong_date(name, date) }
+  for round, played_on in dates {
+    if played_on == date and not @cards.has((key, round)) { return round }
+  }
+
+  fail :too_many_cards(name, unicode.trim(player), date)
+}
+
 pub fn Club.add_override(edit self, player: Str, added: Override) fails Problem {
   claim if fails { identical(self, old self) }
   claim @formula == old @formula and identical(@courses, old @courses)
@@ -198,6 +240,10 @@ fn Club.admitted_key(self, name: Str) -> Text fails Problem {
 
 fn Club.course(self, name: Str) -> Frozen<Course> fails Problem {
   @courses.get(key_of(name)) else fail :unknown_course(name)
+}
+
+fn Club.event(self, name: Str) -> read Event fails Problem {
+  @events.get(key_of(name)) else fail :unknown_competition(unicode.trim(name))
 }
 
 // Returns the competitions in the order that they were added.

@@ -114,6 +114,11 @@ fn add_cards(edit club: Club, text: Str) {
   player_at = find_column(names, "player")
   course_at = find_column(names, "course")
   scores_at = find_column(names, "scores")
+  competition_at = if club.competition_list().is_empty() {
+    none
+  } else {
+    optional_column(names, "competition")
+  }
 
   while rows.next() {
     cells = rows.reader.row
@@ -132,19 +137,30 @@ fn add_cards(edit club: Club, text: Str) {
       )
     }
 
-    club.add_card(cells[player_at], date, cells[course_at].trim(), scores) catch e {
+    (player, course) = (cells[player_at], cells[course_at].trim())
+    {
+      if competition_at is some(at) and not unicode.trim(cells[at]).is_empty() {
+        club.enter_card(cells[at], player, date, course, scores)
+      } else {
+        club.add_card(player, date, course, scores)
+      }
+    } catch e {
       fail on_line(rows.line, "{e}")
     }
   }
 }
 
 fn find_column(names: [Text], wanted: Str) -> Size fails Invalid {
+  optional_column(names, wanted)
+    else fail Invalid { message: "the first line has to name a column \"{wanted}\"" }
+}
+
+fn optional_column(names: [Text], wanted: Str) -> Size? fails Invalid {
   if names.count(name => name == wanted) > 1 {
     fail Invalid { message: "two columns have the same name, \"{wanted}\"" }
   }
 
   names.find_where(name => name == wanted)
-    else fail Invalid { message: "the first line has to name a column \"{wanted}\"" }
 }
 
 fn on_line(line: Size, message: Str) -> Invalid { Invalid { message: "{message}, on line {line}" } }

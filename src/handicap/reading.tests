@@ -387,3 +387,32 @@ test "a competition's options are accepted to the ends of their ranges, and no f
   expect club_error(club_with(cup_and("\"{name}\":{refused[end]}"))).starts_with(`"competitions[0]`)
   expect club_error(club_with(cup_and(`"alowance":90`))).contains("alowance")
 }
+
+const entry_header = "date,player,course,scores, Competition"
+
+fn entry_error(row: Str) -> Text {
+  cards_error("{entry_header}\n2026-05-09,Ann,Pitch,3 3 3,Cup\n{row}", club_with(cup))
+}
+
+test "a card that doesn't fit its competition is refused with its line" {
+  expect entry_error("2026-05-09,Bo,Pitch,3 3 3, Vase")
+    == `there's no competition called "Vase", on line 3`
+  expect entry_error("2026-05-10,Bo,Pitch,3 3 3,Cup")
+    == `"Cup" has no round on 2026-05-10, on line 3`
+  expect entry_error("2026-05-09,Bo,Putt,3 3 3,Cup") == `"Cup" isn't played on "Putt", on line 3`
+  expect entry_error("2026-05-09,ann ,Pitch,3 3 3, cup")
+    == `ann has more cards on 2026-05-09 than "Cup" has rounds, on line 3`
+}
+
+test "a blank competition is ordinary play, and the column may be left out" {
+  expect entry_error("2026-05-09,Ann,Putt,3 3 3,{empty_cells[each(0..empty_cells.size)]}")
+    == "accepted"
+  expect cards_error("date,player,course,scores\n2026-05-09,Ann,Pitch,3 3 3", club_with(cup))
+    == "accepted"
+}
+
+test "the competition column is like any extra one, unless the club has competitions" {
+  text = "{entry_header},competition\n2026-05-09,Ann,Pitch,3 3 3,Vase,Bowl"
+  expect cards_error(text, each(club_json(), club_with(""))) == "accepted"
+  expect cards_error(text, club_with(cup)) == `two columns have the same name, "competition"`
+}

@@ -2,6 +2,7 @@
 import time { Date }
 import ./card { Card, Score, Strokes }
 import ./committee { Override }
+import ./competition { Competition }
 import ./course { Course }
 import ./formula { Handicap }
 
@@ -61,4 +62,9 @@ pub fn flat_card(day: Int, over_par: Int, holes: Size = 18) -> Card {
 
 pub fn override_of(first: Int, last: Int?, handicap: Handicap) -> Override {
   Override { from: date(first), until: last.map(day => date(day)), handicap }
+}
+
+// Makes a medal on the flat course, with a round on each of these days.
+pub fn cup(days: [Int]) -> Competition {
+  Competition { name: "Cup", format: :medal, dates: days.map(date), courses: ["Flat"] }
 }
