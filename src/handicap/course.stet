@@ -38,10 +38,22 @@ pub fn Course.par(self) -> Int { @pars.sum() }
 pub fn Course.playing_handicap(self, handicap: Tenths, standard_slope: Slope) -> Int {
   claim result == rules.playing_handicap(self, handicap.units, standard_slope)
 
+  (numerator, denominator) = @unrounded_strokes(handicap, standard_slope)
+  rounded(numerator, denominator)
+}
+
+// Returns `percent` of the playing handicap, which is only rounded after that.
+pub fn Course.allowed_strokes(self, handicap: Tenths, standard_slope: Slope, percent: Int) -> Int {
+  (numerator, denominator) = @unrounded_strokes(handicap, standard_slope)
+  rounded(numerator * percent, denominator * 100)
+}
+
+// Returns the playing handicap as a fraction.
+fn Course.unrounded_strokes(self, handicap: Tenths, standard_slope: Slope) -> (Int, Int) {
   denominator = full_round * standard_slope
   for_skill = handicap.units * @holes() * @slope
   for_course = (@rating - Tenths(@par())).units * denominator
-  rounded(for_skill + for_course, 10 * denominator)
+  (for_skill + for_course, 10 * denominator)
 }
 
 // Returns one hole's share of a playing handicap. Strokes are dealt out from the hardest hole on,
