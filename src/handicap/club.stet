@@ -6,7 +6,8 @@ import ./committee { Override, Overrides }
 import ./competition { Competition }
 import ./course { Course }
 import ./formula { Formula }
-import ./history { History, replay }
+import ./history { History, replay, replay_to }
+import ./sheet { Entrant, Sheet }
 
 pub data Player { name: Text, cards: List<Card> = [], overrides: Overrides = Overrides.new() }
 
@@ -274,4 +275,21 @@ pub fn Club.history(self, name: Str, morning: Date) -> History fails Problem {
 
   player = @player(name)
   replay(player.cards, player.overrides, @formula, morning)
+}
+
+// Returns a competition's result sheet, from all the cards that have been entered in it.
+pub fn Club.results(self, competition: Str) -> Sheet fails Problem {
+  event = @event(competition)
+  entered = event.cards.keys()
+  rounds_so_far = entered.map(((_, round)) => round + 1).max() else 0
+  keys = Set.of(entered.map(((key, _)) => key)).keys().sorted()
+  Sheet.of(event.competition, rounds_so_far, keys.map(key => @entrant(key, event, rounds_so_far)))
+}
+
+fn Club.entrant(self, key: Text, event: Event, rounds_so_far: Size) -> Entrant {
+  player = @players[key]
+  morning_after = event.competition.dates[rounds_so_far - 1].day_number() + 1
+  history = replay_to(player.cards, player.overrides, @formula, morning_after)
+  cards: List<Card?> = List.filled_by(rounds_so_far, round => event.cards.get((key, round)))
+  Entrant.of(player.name, cards, history, event.competition)
 }

@@ -1,6 +1,7 @@
 // A competition's conditions, as the club sets them.
 import time { Date }
 import ./formula { Handicap, Percent }
+import ./tenths { Tenths }
 
 pub type Format = medal | stableford
 
@@ -24,3 +25,9 @@ pub data Competition {
     "a competition's dates have to be in order",
     every i in 1..divisions.size { divisions[i - 1] < divisions[i] },
     "each division has to end above the one before"
+
+// Divisions are numbered from 1. Returns none if there are none.
+pub fn Competition.division_of(self, handicap: Tenths) -> Int? {
+  if @divisions.is_empty() { return none }
+  1 + @divisions.count(highest => highest < handicap)
+}

@@ -128,6 +128,27 @@ pub fn replay(cards: [Card], overrides: Overrides, formula: Formula, morning: Da
     cards.filter(card => card.day() < morning.day_number()),
   )
 
+  replay_to(cards, overrides, formula, morning.day_number())
+}
+
+// This takes a day, since the morning after the calendar's last has no date.
+internal fn replay_to(
+  cards: [Card],
+  overrides: Overrides,
+  formula: Formula,
+  morning: Day,
+) -> History {
+  require morning >= before_the_calendar
+
+  claim result.cards == cards
+    and result.formula == formula
+    and result.overrides == overrides
+    and result.today == morning
+  claim is_permutation(
+    result.rounds.map(round => round.card),
+    cards.filter(card => card.day() < morning),
+  )
+
   var history = History {
     formula,
     overrides,
@@ -139,9 +160,9 @@ pub fn replay(cards: [Card], overrides: Overrides, formula: Formula, morning: Da
     cards: proof_only(cards),
   }
 
-  played = cards.filter(card => card.day() < morning.day_number()).sorted_by(card => card.day())
+  played = cards.filter(card => card.day() < morning).sorted_by(card => card.day())
   days = played.chunks_by(card => card.day())
-  proof runs_are_days(cards, morning.day_number(), played, days)
+  proof runs_are_days(cards, morning, played, days)
   for at, days_cards in days {
     invariant history.rounds.map(round => round.card) == days[..at].flat_map(run => run)
     invariant history.cards == cards
@@ -153,7 +174,7 @@ pub fn replay(cards: [Card], overrides: Overrides, formula: Formula, morning: Da
     history.play_day(days_cards)
   }
 
-  history.wait_until(morning.day_number())
+  history.wait_until(morning)
   history
 }
 
