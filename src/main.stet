@@ -7,17 +7,21 @@ import zone
 import ./handicap/club { Club }
 import ./handicap/reading
 import ./reports
+import ./results
 
 // Replays golfers' rounds into handicaps, by the club's own formula.
 data Options {
   on: Date?,  // the morning to report on, such as 2026-07-01 (default: today)
   command: Command,
 }
+  where on is none or command is not :results(_, _, _),
+    "results counts every card that's entered, so it doesn't take --on"
 
 type Command =
-  | list(club: cli.File, scores: cli.File)                   // list every player's handicap
-  | show(club: cli.File, scores: cli.File, player: Text)     // explain a player's handicap
-  | history(club: cli.File, scores: cli.File, player: Text)  // list their rounds and handicaps
+  | list(club: cli.File, scores: cli.File)                        // list every player's handicap
+  | show(club: cli.File, scores: cli.File, player: Text)          // explain a player's handicap
+  | history(club: cli.File, scores: cli.File, player: Text)       // list their rounds and handicaps
+  | results(club: cli.File, scores: cli.File, competition: Text)  // print a competition's results
 
 Options is cli.Cli { on as "--on DATE", command as "COMMAND" }
 
@@ -38,14 +42,24 @@ fn load(club_file: cli.File, scores_file: cli.File) -> Club {
 
 fn today() -> Date { zone.local(system.time_zone()).to_local(Clock.now()).date }
 
+fn Options.morning(self) -> Date { @on else today() }
+
 fn report_for(options: Options) -> Text {
-  morning = options.on else today()
   match options.command {
-    :list(club_file, scores_file) => reports.list(load(club_file, scores_file), morning)
-    :show(club_file, scores_file, player) =>
+    :list(club_file, scores_file) => {
+      morning = options.morning()
+      reports.list(load(club_file, scores_file), morning)
+    }
+    :show(club_file, scores_file, player) => {
+      morning = options.morning()
       reports.show(load(club_file, scores_file), player, morning)
-    :history(club_file, scores_file, player) =>
+    }
+    :history(club_file, scores_file, player) => {
+      morning = options.morning()
       reports.full_history(load(club_file, scores_file), player, morning)
+    }
+    :results(club_file, scores_file, competition) =>
+      results.report(load(club_file, scores_file).results(competition))
   }
 }
 

@@ -4,6 +4,8 @@ import server/scenarios { CommandResult, run_command, start_command, write_file 
 
 const club_json: [u8] = embed "../example/club.json"
 const scores_csv: [u8] = embed "../example/scores.csv"
+const cup_club_json: [u8] = embed "../example/cup-club.json"
+const cup_scores_csv: [u8] = embed "../example/cup-scores.csv"
 
 fn with_tool(scene: fn()) {
   scenarios.run(main, autostart: false, files: [("club", club_json), ("scores", scores_csv)], scene)
@@ -190,13 +192,19 @@ fn every_report(club_text: Str, scores_text: Str) -> Text {
     out.add(reports.show(loaded, name, morning) + reports.full_history(loaded, name, morning))
   }
 
+  for competition in loaded.competition_list() {
+    out.add(results.report(loaded.results(competition.name)))
+  }
+
   out
 }
 
 test "damaged input never panics or hangs" (position: u16, new_byte: u8?) {
   _ = tasks.isolated(limits: tasks.Limits { cpu: :total(5s), memory: 1 << 28 }, () => {
-    every_report(damaged(club_json, position, new_byte), scores_csv.utf8_lossy()).size
-      + every_report(club_json.utf8_lossy(), damaged(scores_csv, position, new_byte)).size
+    [(club_json, scores_csv), (cup_club_json, cup_scores_csv)].sum(((club_text, scores_text)) => {
+      every_report(damaged(club_text, position, new_byte), scores_text.utf8_lossy()).size
+        + every_report(club_text.utf8_lossy(), damaged(scores_text, position, new_byte)).size
+    })
   })
 }
 
@@ -396,5 +404,34 @@ test "a low_after that's out of range exits with 1" with scenarios {
     )
     write_flat_club(",\"formula\":\{\"low_after\":{low_after}}")
     expect run_command("list club scores") == failed(1, "club: {message}")
+  })
+}
+
+test "results prints the sheet in README.md, whatever the time or the time zone" with scenarios {
+  expected = """
+    May Medal: medal on 2026-05-09
+    Allowance: 95%. Rounds so far: 1 of 1.
+
+          Place  Player  Division  Place in it  Held  Strokes  Gross   Net  Total  Countback  New handicap
+              1  Bo             2            1  17.8       18     91    +1     +1  last 9             17.8
+              2  Ann            1            1   9.2        9     82    +1     +1                      8.4
+              3  Cy             2            2  30.0       29    105    +4     +4                     30.0
+    no handicap  Di          none         none  none     none     96  none   none                     none
+      no return  Ed             1         none   6.1        6   none  none   none                      6.1
+    """
+  with_tool(() => {
+    write_file("club", cup_club_json)
+    write_file("scores", cup_scores_csv)
+    expect run_command("{each("", "TZ=Nowhere/Known")} results club scores 'may  medal'")
+      == printed(expected)
+  })
+}
+
+test "a name on a result sheet can't send escapes to the terminal" with scenarios {
+  with_tool(() => {
+    write_file("club", cup_club_json.replace("May Medal", `M\u001bc`))
+    write_file("scores", cup_scores_csv.replace("May Medal", "M\u{1b}c").replace("Di", "D\u{1b}c"))
+    out = run_command("results club scores M\u{1b}c").stdout
+    expect out.starts_with("M\u{fffd}c: ") and out.contains("D\u{fffd}c")
   })
 }

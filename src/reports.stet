@@ -186,7 +186,7 @@ fn targets_section(club: Club, history: History, held: Tenths) -> Text {
   "\n" + format_table(rows, [:left, :right, :right])
 }
 
-fn or_none(handicap: Tenths?) -> Text { handicap.map(value => "{value}") else "none" }
+pub fn or_none<T: Shown>(figure: T?) -> Text { figure.map(value => "{value}") else "none" }
 
 fn target_text(needed: Target) -> Text {
   match needed {
