@@ -1,4 +1,5 @@
 // A rated course, and the strokes that a handicap gives on it.
+import ./competition_rules
 import ./rules
 import ./tenths { Tenths, rounded }
 
@@ -44,6 +45,8 @@ pub fn Course.playing_handicap(self, handicap: Tenths, standard_slope: Slope) ->
 
 // Returns `percent` of the playing handicap, which is only rounded after that.
 pub fn Course.allowed_strokes(self, handicap: Tenths, standard_slope: Slope, percent: Int) -> Int {
+  claim result == competition_rules.allowed_strokes(self, handicap.units, standard_slope, percent)
+
   (numerator, denominator) = @unrounded_strokes(handicap, standard_slope)
   rounded(numerator * percent, denominator * 100)
 }

@@ -1,6 +1,7 @@
 // What a card scores in a competition. The hole cap, which is for handicaps, plays no part.
 import ./card { Card, Score }
 import ./competition { Competition, Format }
+import ./competition_rules
 import ./course { Slope }
 import ./tenths { Tenths }
 
@@ -20,6 +21,8 @@ pub data Played {
 pub fn Played.score(self) -> Int? { @holes?.sum() }
 
 pub fn score(card: Card, held: Tenths?, competition: Competition, standard_slope: Slope) -> Played {
+  claim competition_rules.is_scored(result, card, held?.units, competition, standard_slope)
+
   gross = gross_of(card)
   handicap = held else return Played { held, strokes: none, gross, holes: none }
   limited = min(handicap, competition.limit else handicap)
@@ -28,12 +31,16 @@ pub fn score(card: Card, held: Tenths?, competition: Competition, standard_slope
 }
 
 fn gross_of(card: Card) -> Int? {
+  claim result == competition_rules.gross(card)
+
   var gross = 0
   for score in card.scores { gross += try strokes_taken(score) }
   gross
 }
 
 fn hole_scores(card: Card, strokes: Int, format: Format) -> List<Int>? {
+  claim result == competition_rules.hole_scores(card, strokes, format)
+
   var holes = List<Int>()
   for hole, score in card.scores {
     net_par = card.course.pars[hole] + card.course.strokes_given(strokes, hole)
