@@ -1,5 +1,6 @@
 // A competition's conditions, as the club sets them.
 import time { Date }
+import ./competition_rules
 import ./formula { Handicap, Percent }
 import ./tenths { Tenths }
 
@@ -28,12 +29,7 @@ pub data Competition {
 
 // Divisions are numbered from 1. Returns none if there are none.
 pub fn Competition.division_of(self, handicap: Tenths) -> Int? {
-  claim (result is none) == @divisions.is_empty()
-  claim if result is some(number) {
-    1 <= number <= @divisions.size + 1
-      and (number == 1 or @divisions[number - 2] < handicap)
-      and (number > @divisions.size or handicap <= @divisions[number - 1])
-  }
+  claim result == competition_rules.division(handicap.units, self)
 
   if @divisions.is_empty() { return none }
   1 + @divisions.count(highest => highest < handicap)

@@ -5,6 +5,7 @@
 import ./card { Card }
 import ./competition { Competition, Format }
 import ./course { Course }
+import ./ranking { Step }
 import ./rules
 import ./scoring { Played }
 import ./tenths { nearest }
@@ -69,4 +70,62 @@ pub spec fn is_scored(
     competition.allowance,
   )
   played.strokes == strokes and played.holes == hole_scores(card, strokes, competition.format)
+}
+
+pub spec fn division(held: Int?, competition: Competition) -> Int? {
+  handicap = try held
+  if competition.divisions.is_empty() { return none }
+  1
+    + (competition.divisions.find_where(highest => handicap <= highest.units)
+      else competition.divisions.size)
+}
+
+pub spec fn total(rounds: [Played?]) -> Int { rounds.sum(round => round?.holes?.sum() else 0) }
+
+pub spec fn last_round(rounds: [Played?]) -> Int {
+  some(some(played)) = rounds.last() else return 0
+  holes = played.holes else return 0
+  holes.sum()
+}
+
+// Returns the score on the last round's last holes, or on all of them if it has fewer.
+pub spec fn last_holes(rounds: [Played?], count: Int) -> Int {
+  require count >= 0
+
+  some(some(played)) = rounds.last() else return 0
+  holes = played.holes else return 0
+  holes.last_items(count).sum()
+}
+
+pub spec fn lacks_handicap(rounds: [Played?]) -> Bool {
+  any round in rounds { round is some(played) and played.held is none }
+}
+
+pub spec fn is_placed(rounds: [Played?]) -> Bool {
+  not lacks_handicap(rounds) and every round in rounds { round?.holes is not none }
+}
+
+// Returns the first step of the countback at which they differ, if their totals are the same.
+pub spec fn deciding_step(a: [Played?], b: [Played?]) -> Step? {
+  if total(a) != total(b) { return none }
+  if last_round(a) != last_round(b) { return :last_round }
+  if last_holes(a, 9) != last_holes(b, 9) { return :last_9 }
+  if last_holes(a, 6) != last_holes(b, 6) { return :last_6 }
+  if last_holes(a, 3) != last_holes(b, 3) { return :last_3 }
+  if last_holes(a, 1) != last_holes(b, 1) { return :last_1 }
+  none
+}
+
+// Says that both are placed, and the player of `a` beats that of `b` on total or countback.
+pub spec fn beats(a: [Played?], b: [Played?], format: Format) -> Bool {
+  (ours, theirs) = match deciding_step(a, b) {
+    none => (total(a), total(b))
+    some(:last_round) => (last_round(a), last_round(b))
+    some(:last_9) => (last_holes(a, 9), last_holes(b, 9))
+    some(:last_6) => (last_holes(a, 6), last_holes(b, 6))
+    some(:last_3) => (last_holes(a, 3), last_holes(b, 3))
+    some(:last_1) => (last_holes(a, 1), last_holes(b, 1))
+  }
+
+  is_placed(a) and is_placed(b) and if format is :medal { ours < theirs } else { ours > theirs }
 }

@@ -33,7 +33,7 @@ pub table Step | title: Str {
 }
 
 // Returns the step of the countback that separates the two, or none if the total does or they tie.
-fn Merit.deciding_step(self, other: Merit) -> Step? {
+internal fn Merit.deciding_step(self, other: Merit) -> Step? {
   if @total != other.total { return none }
   if @last_round != other.last_round { return :last_round }
   if @last_9 != other.last_9 { return :last_9 }
@@ -45,16 +45,32 @@ fn Merit.deciding_step(self, other: Merit) -> Step? {
 
 // The merits of all who are placed, in a competition or in one of its divisions.
 pub type Field { pub readonly best_first: List<Merit> }
+  claim every j in 0..@best_first.size {
+    every i in 0..j { @best_first[i] <= @best_first[j] }
+  }
 
-pub fn Field.of(merits: [Merit]) -> Field { Field { best_first: merits.sorted() } }
+pub fn Field.of(merits: [Merit]) -> Field {
+  claim is_permutation(result.best_first, merits)
+
+  Field { best_first: merits.sorted() }
+}
 
 // Players who are level share a place, and the next one skips.
 pub fn Field.place_of(self, merit: Merit) -> Int {
+  claim result == 1 + @best_first.count(other => other < merit)
+
   1 + @best_first.partition_point(other => other < merit)
 }
 
 // Returns the step by which this merit beats the next place down, if that took a countback.
 pub fn Field.countback(self, merit: Merit) -> Step? {
+  claim if @best_first.all(other => other <= merit) { result is none }
+  claim every next in @best_first {
+    if merit < next and @best_first.all(other => other <= merit or next <= other) {
+      result == merit.deciding_step(next)
+    }
+  }
+
   next = try @best_first.get(@best_first.partition_point(other => other <= merit))
   merit.deciding_step(next)
 }
