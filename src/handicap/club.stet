@@ -6,7 +6,7 @@ import ./committee { Override, Overrides }
 import ./competition { Competition }
 import ./course { Course }
 import ./formula { Formula }
-import ./history { History, replay, replay_to }
+import ./history { History, career_of, replay, replay_to }
 import ./sheet { Entrant, Sheet }
 
 pub data Player { name: Text, cards: List<Card> = [], overrides: Overrides = Overrides.new() }
@@ -104,6 +104,7 @@ pub fn Club.of_members(take formula: Formula, members: [Text]) -> Club fails Pro
 pub fn Club.add_course(edit self, take course: Course) fails Problem {
   claim if fails { identical(self, old self) }
   claim @formula == old @formula and identical(@players, old @players)
+  claim identical(@events, old @events)
   claim if succeeds {
     added = old course
     not (old @courses).has(name_key(added.name)) and every other: Text {
@@ -119,6 +120,19 @@ pub fn Club.add_course(edit self, take course: Course) fails Problem {
 
 // Add its courses first.
 pub fn Club.add_competition(edit self, take competition: Competition) fails Problem {
+  claim if fails { identical(self, old self) }
+  claim identical(self, Club { ..old self, events: @events })
+  claim if succeeds {
+    added = old competition
+    not (old @events).has(name_key(added.name))
+      and @events.get(name_key(added.name)) is some(event)
+      and event.competition == added
+      and event.cards.is_empty()
+      and every other: Text {
+        other == name_key(added.name) or identical(@events.get(other), (old @events).get(other))
+      }
+  }
+
   key = key_of(competition.name)
   if @events.has(key) { fail :repeated_competition(competition.name) }
 
@@ -135,19 +149,9 @@ pub fn Club.add_card(edit self, player: Str, date: Date, course_name: Str, take 
     fails Problem {
   claim if fails { identical(self, old self) }
   claim @formula == old @formula and identical(@courses, old @courses)
-
-  // The card goes after that player's others, and nobody else's are touched.
+  claim identical(@events, old @events)
   claim if succeeds {
-    @courses.get(name_key(course_name)) is some(played)
-      and @cards_of(name_key(player)).last() is some(added)
-      and added.date == date
-      and added.course == played
-      and added.scores == old scores
-      and every other: Text {
-        @overrides_of(other) == (old self).overrides_of(other)
-          and @cards_of(other)
-            == (old self).cards_of(other) + if other == name_key(player) { [added] } else { [] }
-      }
+    @has_gained_card(old self, player, date, course_name, old scores)
   }
 
   key = @admitted_key(player)
@@ -156,6 +160,27 @@ pub fn Club.add_card(edit self, player: Str, date: Date, course_name: Str, take 
   if scores.all(score => score is :not_played) { fail :nothing_played }
   @players.get_or_insert(key, Player { name: unicode.trim(player) }).cards
     .push(Card { date, course, scores })
+}
+
+// Says that the card has gone after that player's others, and that nobody else's were touched.
+spec fn Club.has_gained_card(
+  self,
+  before: Club,
+  player: Str,
+  date: Date,
+  course_name: Str,
+  scores: [Score],
+) -> Bool {
+  @courses.get(name_key(course_name)) is some(played)
+    and @cards_of(name_key(player)).last() is some(added)
+    and added.date == date
+    and added.course == played
+    and added.scores == scores
+    and every other: Text {
+      @overrides_of(other) == before.overrides_of(other)
+        and @cards_of(other)
+          == before.cards_of(other) + if other == name_key(player) { [added] } else { [] }
+    }
 }
 
 // Adds a card as `add_card` does, and enters it as the player's next round of that date.
@@ -167,6 +192,33 @@ pub fn Club.enter_card(
   course_name: Str,
   take scores: List<Score>,
 ) fails Problem {
+  claim if fails { identical(self, old self) }
+  claim @formula == old @formula and identical(@courses, old @courses)
+
+  // To the player's handicap, it's just what `add_card` would have made it.
+  claim if succeeds {
+    @has_gained_card(old self, player, date, course_name, old scores)
+  }
+
+  // It fills one round that was free, and every other entry is left alone.
+  claim if succeeds {
+    (old @events).get(name_key(competition)) is some(before)
+      and @events.get(name_key(competition)) is some(after)
+      and after.competition == before.competition
+      and before.course_keys.has(name_key(course_name))
+      and any round in 0..before.competition.dates.size {
+        before.is_first_free(round, name_key(player), date) and every slot: (Text, Size) {
+          is_filled = slot.0 == name_key(player) and slot.1 == round
+          after.cards.get(slot)
+            == if is_filled { @cards_of(name_key(player)).last() } else { before.cards.get(slot) }
+        }
+      }
+  }
+
+  claim every other: Text {
+    other == name_key(competition) or identical(@events.get(other), (old @events).get(other))
+  }
+
   key = @admitted_key(player)
   round = @event(competition).next_round(player, date, course_name)
   @add_card(player, date, course_name, scores)
@@ -174,8 +226,20 @@ pub fn Club.enter_card(
   @events[name_key(competition)].cards[(key, round)] = added
 }
 
-// Returns the first round on that date for which the player has no card.
+// Says that this is the first round on that date for which the player has no card.
+spec fn Event.is_first_free(self, round: Size, key: Text, date: Date) -> Bool {
+  @competition.dates.get(round) == date
+    and not @cards.has((key, round))
+    and every earlier in 0..round {
+      @competition.dates[earlier] != date or @cards.has((key, earlier))
+    }
+}
+
 fn Event.next_round(self, player: Str, date: Date, course_name: Str) -> Size fails Problem {
+  claim if succeeds {
+    @is_first_free(result, name_key(player), date) and @course_keys.has(name_key(course_name))
+  }
+
   (name, dates, key) = (@competition.name, @competition.dates, name_key(player))
   if not @course_keys.has(key_of(course_name)) { fail :wrong_course(name, course_name) }
   if not dates.has(date) { fail :wrong_date(name, date) }
@@ -189,6 +253,7 @@ fn Event.next_round(self, player: Str, date: Date, course_name: Str) -> Size fai
 pub fn Club.add_override(edit self, player: Str, added: Override) fails Problem {
   claim if fails { identical(self, old self) }
   claim @formula == old @formula and identical(@courses, old @courses)
+  claim identical(@events, old @events)
   claim if succeeds {
     every other: Text {
       @cards_of(other) == (old self).cards_of(other)
@@ -279,14 +344,78 @@ pub fn Club.history(self, name: Str, morning: Date) -> History fails Problem {
 
 // Returns a competition's result sheet, from all the cards that have been entered in it.
 pub fn Club.results(self, competition: Str) -> Sheet fails Problem {
-  event = @event(competition)
+  claim if name_key(competition) != "" and @events.get(name_key(competition)) is some(event) {
+    succeeds and @is_sheet_of(result, event)
+  } else {
+    fails
+  }
+
+  @sheet_of(@event(competition))
+}
+
+fn Club.sheet_of(self, event: Event) -> Sheet {
+  claim @is_sheet_of(result, event)
+
   entered = event.cards.keys()
   rounds_so_far = entered.map(((_, round)) => round + 1).max() else 0
   keys = Set.of(entered.map(((key, _)) => key)).keys().sorted()
-  Sheet.of(event.competition, rounds_so_far, keys.map(key => @entrant(key, event, rounds_so_far)))
+  entrants = keys.map(key => @entrant(key, event, rounds_so_far))
+  prove every slot in entered { keys.has(slot.0) }
+  prove every key in keys {
+    any slot in entered { slot.0 == key }
+  }
+
+  prove every at in 0..keys.size { @is_entrant(entrants[at], keys[at], event, rounds_so_far) }
+  sheet = Sheet.of(event.competition, rounds_so_far, entrants)
+  prove every line in sheet.lines { entrants.has(line.entrant) }
+  prove every entrant in entrants {
+    any line in sheet.lines { line.entrant == entrant }
+  }
+
+  prove every key in keys {
+    any line in sheet.lines { @is_entrant(line.entrant, key, event, rounds_so_far) }
+  }
+
+  sheet
+}
+
+// Says that the sheet runs through the last round that has a card, and that it has a line for each
+// player who has one, and no other. `Sheet` has its own claims about their places.
+spec fn Club.is_sheet_of(self, sheet: Sheet, event: Event) -> Bool {
+  (slots, so_far) = (event.cards.keys(), sheet.rounds_so_far)
+  sheet.competition == event.competition
+    and every slot in slots { slot.1 < so_far }
+    and (so_far == 0 or any slot in slots { slot.1 == so_far - 1 })
+    and sheet.lines.size == Set.of(slots.map(slot => slot.0)).size
+    and every slot in slots {
+      any line in sheet.lines { @is_entrant(line.entrant, slot.0, event, so_far) }
+    }
+    and every line in sheet.lines {
+      any slot in slots { @is_entrant(line.entrant, slot.0, event, so_far) }
+    }
+}
+
+// Says that this is what the player's entered cards come to, by the handicaps that they held.
+spec fn Club.is_entrant(
+  self,
+  entrant: Entrant,
+  key: Text,
+  event: Event,
+  rounds_so_far: Size,
+) -> Bool {
+  player = @players.get(key) else return false
+  cards = range_list(0, rounds_so_far).map(round => event.cards.get((key, round)))
+  entrant.name == player.name
+    and entrant.follows_rules(
+      cards,
+      career_of(player.cards, player.overrides, @formula),
+      event.competition,
+    )
 }
 
 fn Club.entrant(self, key: Text, event: Event, rounds_so_far: Size) -> Entrant {
+  claim @is_entrant(result, key, event, rounds_so_far)
+
   player = @players[key]
   morning_after = event.competition.dates[rounds_so_far - 1].day_number() + 1
   history = replay_to(player.cards, player.overrides, @formula, morning_after)

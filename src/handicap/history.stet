@@ -1,10 +1,10 @@
 // Replays one player's cards, a day at a time, into the handicaps that they held.
-part proofs/history, proofs/sorting
+part proofs/history, proofs/later, proofs/sorting
 
 import time { Date }
 import ./average
 import ./card { Card, Round, Worth, exact_worth }
-import ./committee { Overrides }
+import ./committee { Override, Overrides }
 import ./formula { Formula }
 import ./limits
 import ./record { Record, Result, exact_result, exact_value }

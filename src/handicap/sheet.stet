@@ -4,7 +4,7 @@ part proofs/sheet
 import ./card { Card }
 import ./competition { Competition, Format }
 import ./competition_rules { beats, is_placed, last_holes }
-import ./history { History }
+import ./history { History, agree_before, later_changes_no_handicap }
 import ./ranking { Field, Merit, Step }
 import ./rules { Career }
 import ./scoring { Played }

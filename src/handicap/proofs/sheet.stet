@@ -162,3 +162,24 @@ proof fn winners_come_first(lines: [Line], format: Format) {
     every i in 0..j { lines[i].place is not none or lines[j].place is none }
   }
 }
+
+// No card or override that's dated after a competition changes an entrant's rounds, outcome or
+// division, which are all that places depend on. It can only change their new handicap.
+pub proof fn later_changes_no_score(
+  entrant: Entrant,
+  new_handicap: Tenths?,
+  cards: [Card?],
+  before: Career,
+  after: Career,
+  competition: Competition,
+) {
+  spec last = competition.dates[competition.dates.size - 1].day_number()
+
+  require entrant.follows_rules(cards, before, competition), agree_before(before, after, last)
+  require new_handicap?.units == after.held_on(competition.dates[cards.size - 1].day_number() + 1)
+
+  claim Entrant { ..entrant, new_handicap }.follows_rules(cards, after, competition)
+
+  later_changes_no_handicap(before, after, last)
+  prove every date in competition.dates { date.day_number() <= last }
+}
