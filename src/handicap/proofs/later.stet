@@ -54,9 +54,6 @@ proof fn next_morning_agrees(a: Career, b: Career, day: Int) {
   require a.low_on(day) == b.low_on(day)
 
   claim a.held_on(day + 1) == b.held_on(day + 1) and a.ledger_on(day + 1) == b.ledger_on(day + 1)
-
-  prove a.cut_against(day) == b.cut_against(day)
-  prove a.ledger_on(day + 1) == b.ledger_on(day + 1)
 }
 
 proof fn later_overrides_set_nothing(overrides: [Override], last: Int, day: Int) {

@@ -117,8 +117,6 @@ proof fn countback_is_right(
       and if other.merit() is some(theirs) {
         merit.deciding_step(theirs) == competition_rules.deciding_step(entrant.rounds, other.rounds)
       }
-  } by {
-    merits_decide(entrant, other, format)
   }
 
   prove every other in all {
@@ -126,8 +124,6 @@ proof fn countback_is_right(
       beats(other.rounds, next.rounds, format)
         == (other.merit() is some(a) and next.merit() is some(b) and a < b)
     }
-  } by {
-    merits_decide(other, next, format)
   }
 }
 
