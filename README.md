@@ -1,7 +1,8 @@
 # Club Handicap History
 
 A library that replays golfers' rounds into handicaps under a club's own formula, and a small command
-that drives it. It shows each handicap, the rounds behind it, and the score needed to keep it.
+that drives it. It shows each handicap, the rounds behind it, and the score needed to keep it. It
+also scores the club's [competitions](#competitions).
 
 ## The command
 
@@ -9,6 +10,7 @@ that drives it. It shows each handicap, the rounds behind it, and the score need
     tmp/handicap list    example/club.json example/scores.csv     --on 2026-07-01
     tmp/handicap show    example/club.json example/scores.csv Bo  --on 2026-07-01
     tmp/handicap history example/club.json example/scores.csv Ann --on 2026-07-01
+    tmp/handicap results example/cup-club.json example/cup-scores.csv "May Medal"
 
 `list` has a line for each player, `history` has all of one player's rounds and handicaps, and `show`
 explains the handicap that they hold:
@@ -27,16 +29,17 @@ explains the handicap that they hold:
     Heath    72                19  any score
     Meadow   34                 8  any score
 
-A report is for the morning of `--on`, or of today, so it leaves out that day's cards. "To keep it"
-is the highest adjusted score, in one round that day, that won't raise the handicap. The exit code is
-1 for a mistake in a file or an unknown player, 2 for a bad option or a file that can't be read, and 3
-if output was lost.
+These three are for the morning of `--on`, or of today, so they leave out that day's cards. "To keep
+it" is the highest adjusted score, in one round that day, that won't raise the handicap. The exit code
+is 1 for a mistake in a file or an unknown player or competition, 2 for a bad option or a file that
+can't be read, and 3 if output was lost.
 
 **The scores** are CSV with the columns `date`, `player`, `course` and `scores`. A card has an entry
 for each hole, separated by spaces: the strokes taken, `x` for picked up, or `-` for not played.
 A row is one line, so **a cell can't span lines**, even if it's quoted or in an extra column. A line
 break in a cell refuses the file, and so does a bare `"` as a ditto mark, which CSV writes `""""`.
 Below the header, a row whose cells are all empty or white space is skipped, but counts as a line.
+An optional column, `competition`, enters a card in one.
 
 **The club** is JSON, as in [example/club.json](example/club.json):
 - `courses` each have a `name`, `rating`, `slope`, `pars` and `stroke_indexes`, for 1 to 18 holes.
@@ -45,6 +48,7 @@ Below the header, a row whose cells are all empty or white space is skipped, but
   member is refused, and so are two that match. Without `members`, any new name is a new player.
 - `overrides` each have a `player`, a `handicap` and a first day, `from`. They may have a last day,
   `until`, a `reason`, and `resets_low` (step 7), which is false by default.
+- `competitions`, which may be left out, are described [below](#competitions).
 - `formula` has any of the settings below. Their defaults follow the World Handicap System, apart
   from `low_after`.
 
@@ -88,10 +92,58 @@ These are the usual `picks`. Fewer than 3 results give no handicap.
 A club writes its own as a list in rising order, such as `[{"results": 3, "best": 1, "adjustment":
 -2.0}, {"results": 7, "best": 2}]`. Each applies from its number of `results` until the next.
 
+## Competitions
+`results` prints a competition's sheet. It counts every card that's been entered, including today's,
+so it refuses `--on`. This is the one for [example/cup-club.json](example/cup-club.json) and
+[example/cup-scores.csv](example/cup-scores.csv):
+
+    May Medal: medal on 2026-05-09
+    Allowance: 95%. Rounds so far: 1 of 1.
+
+          Place  Player  Division  Place in it  Held  Strokes  Gross   Net  Total  Countback  New handicap
+              1  Bo             2            1  17.8       18     91    +1     +1  last 9             17.8
+              2  Ann            1            1   9.2        9     82    +1     +1                      8.4
+              3  Cy             2            2  30.0       29    105    +4     +4                     30.0
+    no handicap  Di          none         none  none     none     96  none   none                     none
+      no return  Ed             1         none   6.1        6   none  none   none                      6.1
+
+Each round so far has the four columns from Held to Net (or Points), with `-` if it was missed.
+Countback is the step by which a player beat the next place down, and the new handicap is the one
+held on the morning after the last round so far.
+
+Each of the club's `competitions` has:
+- a `name`, and a `format`, which is `medal` or `stableford`;
+- `dates`, one for each round and in order, so a 36-hole day appears twice;
+- `courses`, the names of the tees that may be played, which all have the same number of holes;
+- optionally an `allowance` (a whole percent from 0 to 100, and 95 by default), a handicap `limit`,
+  and `divisions`, a strictly rising list of handicaps.
+
+A card is entered by naming the competition in the `competition` column, and a blank there is ordinary
+play. Either way it counts toward the handicap alike. A player's entered cards fill that date's rounds
+in the order listed. The file is refused for an unknown competition, a date or course that isn't the
+competition's, or more cards than that date has rounds. If the club lists no competitions, the column
+is ignored.
+
+- **Strokes.** Take the handicap held on that round's morning, or `limit` if that's lower. Work out the
+  playing handicap without rounding, apply the allowance, and round once.
+- **Scores.** A hole's net is the strokes taken, less its par and the strokes given there, with no cap.
+  A medal adds up the nets, and the lowest wins. A Stableford gives each hole 2 points less its net,
+  never below 0, and 0 for `x` or `-`, and the highest wins. The total is for the rounds so far, which
+  run through the last for which anybody has a card.
+- **Not placed.** A player who had no handicap for a round that they played is "no handicap".
+  Otherwise one who missed a round so far, or has an `x` or `-` in a medal, is "no return". They come
+  last, in name order.
+- **Ties** go to the better last round so far, and then to its last 9, 6, 3 and 1 holes, or all of them
+  where the course has fewer. Players who are still level share the place, in name order, and the next
+  place skips: 1, 1, 3.
+- **Divisions** go by the handicap held on the first round's morning, before `limit`. With
+  `[12.4, 20.4]`, division 1 is up to and including 12.4, division 2 up to 20.4, and division 3 the rest.
+
 ## The library
 It's in src/handicap, and uses no files or clock. Start from `Club`, which `reading` can fill from
 text. Or make one by `Club.new` or `Club.of_members`, and fill it by `add_course`, `add_card` and
-`add_override`.
+`add_override`. A competition is added by `add_competition`, and its cards by `enter_card` in place
+of `add_card`.
 
     import time { Date }
     import /src/handicap/reading
@@ -105,6 +157,9 @@ text. Or make one by `Club.new` or `Club.of_members`, and fill it by `add_course
       }
 
       Console.print("{target.on_course(history, club.course_list()[0])}")
+      for line in club.results("May Medal").lines {
+        if line.place is some(place) { Console.print("{place.overall} {line.entrant.name}") }
+      }
     }
 
 ## What's proved, and what's tested
@@ -131,16 +186,32 @@ code. These are proved for every replay that returns, whatever the formula, card
 - A `Club` replays just the cards and overrides that it accepted under that player's name. One that
   was given its members has just those players, and accepts nothing for anyone else.
 
+[competition_rules.stet](src/handicap/competition_rules.stet) does the same for competitions. These are
+proved for every sheet that `Club.results` returns:
+- It has a line for each player with an entered card, and no other. Their strokes, gross, scores, total,
+  division and new handicap, and any reason for not being placed, are the ones that the rules above give.
+- **Nobody is placed below, level with or listed after someone whom they beat,** on total or countback.
+  A place is one more than the number who beat that player, in the field or in their division, so it
+  can't depend on whose card came first. The countback step is the one against the next place down.
+  Those who aren't placed come last.
+- **No card or override that's dated after a competition changes anyone's scores or division,** which
+  are all that places depend on.
+- **An entered card joins the player's cards just as any other does,** and fills their first free round
+  on its date. One that's refused changes nothing.
+
 These are only tested:
-- That rules.stet says what this page does. The code is also compared with worked examples, and with a
-  separate plain model on made-up seasons, morning by morning.
+- That the two files of rules say what this page does. The code is also compared with worked examples,
+  and with separate plain models on made-up seasons and competitions.
 - The defaults, including every row of the usual picks.
 - Which brake and which cuts a revision names, and which of two equal results is shown as counting.
 - That a club accepts good cards, overrides and members, that it refuses a blank or repeated member,
   and which spellings are the same name.
+- Which competitions and entries a club accepts or refuses, and that players who are level or aren't
+  placed are in name order.
 - Reading the files, including that no row is lost, printing the reports and the command itself. The
-  proofs start at a `Club` and stop at a `History` or a `Target`.
+  proofs start at a `Club` and stop at a `History`, a `Target` or a `Sheet`.
 
 Numbers are checked against their ranges as they're read. Overflow and indexes are checked at run
 time, and it isn't proved that a replay always returns. A million cards take about 2 seconds and
 500 MB with the usual formula. A `hole_cap` or `recent` in the hundreds makes that several times slower.
+If all million are entered in one competition, its sheet takes 3 to 6 seconds and up to 1.4 GB.
