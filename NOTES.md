@@ -1,7 +1,10 @@
 # Notes
 
 ## Open questions about the spec
-None.
+- **Should a target be a promise, when the day's conditions are entered after play?** A target allows
+  for an entry that's already in the club's file, so rule 7 holds for any one file. But it can't foresee
+  one. If -1 is entered that evening, a player who just made the morning's target can still go up, and
+  with +1 to +3, one who just missed it may not. For now the adjustment counts, as it does for any card.
 
 ## Rules that must always hold
 1. Unless the committee has set it, my handicap is never more than the cap above my recent low. That's
@@ -18,8 +21,12 @@ None.
 8. Every card in the file is counted under the right golfer, or the file is refused.
 9. In a competition, I'm never placed below someone whom I beat, on total or countback, whoever handed
    in their card first.
-10. No card or override dated after a competition changes its scores or places.
+10. No card or override dated after a competition changes its scores or places. Nor do the conditions
+    on its last day or later.
 11. A competition card counts toward my handicap exactly like any other.
+12. Every card from a course and day that have an entry in `conditions` gets its adjustment, once, and
+    no other card does.
+13. An entry in `conditions` never changes a handicap that I held on or before its date.
 
 ## Other rules
 - A handicap is revised only on the morning after a new result, and when an override starts or ends.
@@ -51,6 +58,8 @@ None.
   a player who is told "any score" can still go up after 36 holes.
 - A target is for all of a course's holes. On a short course it's "any score" if the round would only
   wait to be joined.
+- An entry in `conditions` is for one course, so each set of tees needs its own. One of 0 still takes
+  up its course and date, so a second is refused.
 - Names of players, courses and competitions match whatever their case or the space around them. Any
   run of white space inside one matches one space, and ’ matches '. White space is Unicode's, which
   has the no-break space but not the zero-width one.
