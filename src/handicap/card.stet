@@ -1,6 +1,7 @@
 // A scorecard, and what it's worth to a player who holds a given handicap.
 import time { Date }
-import ./course { Course }
+import ./conditions { Adjustment }
+import ./course { Course, full_round }
 import ./formula { Formula }
 import ./rules
 import ./tenths { Tenths, scaled }
@@ -22,6 +23,8 @@ pub data Round {
   holes_played: Int,
   // The total after each hole has been capped.
   adjusted_score: Int,
+  // What was allowed for the day's conditions, as entered for 18 holes.
+  adjustment: Adjustment,
   // How far that total is above the rating of the holes played, on a course of standard slope.
   differential: Tenths,
 }
@@ -64,11 +67,11 @@ fn Score.capped(self, cap: Int) -> Int {
   }
 }
 
-pub fn Card.score(self, held: Tenths?, formula: Formula) -> Round {
-  claim result.card == self and result.held == held
+pub fn Card.score(self, held: Tenths?, formula: Formula, adjustment: Adjustment = 0) -> Round {
+  claim result.card == self and result.held == held and result.adjustment == adjustment
   claim result.holes_played == rules.holes_played(self)
   claim result.adjusted_score == rules.adjusted_score(self, held?.units, formula)
-  claim result.differential.units == rules.card_differential(self, held?.units, formula)
+  claim result.differential.units == rules.card_differential(self, held?.units, adjustment, formula)
 
   caps = hole_caps(@course, held, formula)
   var holes_played = 0, par_played = 0, adjusted_score = 0
@@ -84,17 +87,33 @@ pub fn Card.score(self, held: Tenths?, formula: Formula) -> Round {
     held,
     holes_played,
     adjusted_score,
-    differential: differential(@course, holes_played, adjusted_score - par_played, formula),
+    adjustment,
+    differential: differential(
+      @course,
+      holes_played,
+      adjusted_score - par_played,
+      adjustment,
+      formula,
+    ),
   }
 }
 
 // The rating of some of a course's holes is their par, plus their even share of the gap between the
-// course's rating and its par. For all of its holes, that comes to the course's rating.
-pub fn differential(course: Course, holes_played: Int, over_par: Int, formula: Formula) -> Tenths {
-  claim result.units == rules.differential(course, holes_played, over_par, formula)
+// course's rating and its par. For all of its holes, that comes to the course's rating. The
+// day's adjustment is for 18 holes, however many the course has, so each hole adds an 18th of it.
+pub fn differential(
+  course: Course,
+  holes_played: Int,
+  over_par: Int,
+  adjustment: Adjustment,
+  formula: Formula,
+) -> Tenths {
+  claim result.units == rules.differential(course, holes_played, over_par, adjustment, formula)
 
-  // This is multiplied by the course's holes, so that nothing is rounded until the end.
+  // These are multiplied by the course's holes, and then by 18, so that nothing is rounded until
+  // the end.
   over_rating =
     Tenths(over_par) * course.holes() - (course.rating - Tenths(course.par())) * holes_played
-  scaled(over_rating, formula.standard_slope, course.slope * course.holes())
+  over_days_rating = over_rating * full_round - Tenths(adjustment) * holes_played * course.holes()
+  scaled(over_days_rating, formula.standard_slope, course.slope * course.holes() * full_round)
 }

@@ -40,3 +40,22 @@ test "a partial round is measured against its own holes' share of the rating" {
   nine = card_of(meadow(), 0, List.filled(9, 5)).score(18.0, Formula {})
   expect nine.differential == 12.5  // 11.9 × 113 ÷ 108 is 12.451
 }
+
+test "the day's adjustment goes on the rating, which is only rounded after that" {
+  card = card_of(heath(), 0, List.filled(18, 5))
+  expect card.score(18.0, Formula {}, adjustment: 3).differential == 13.9  // 15.7 × 113 ÷ 128
+  expect card.score(18.0, Formula {}, adjustment: -1).differential == 17.4
+}
+
+test "each hole that's played gets an 18th of the adjustment, however long the course" {
+  part = card_of(flat(), 0, List.filled(14, 5))
+  expect part.score(18.0, Formula {}, adjustment: 3).differential == 11.7  // 14 - 2.333
+
+  nine = card_of(meadow(), 0, List.filled(9, 5))
+  expect nine.score(18.0, Formula {}, adjustment: 2).differential == 11.4  // 10.9 × 113 ÷ 108
+}
+
+test "the adjustment changes no hole's cap" (adjustment: Adjustment) {
+  card = card_of(flat(), 0, List.filled(18, 12))
+  expect card.score(20.0, Formula {}, adjustment).adjusted_score == 72 + 20 + 36
+}

@@ -63,31 +63,39 @@ pub spec fn par_played(card: Card) -> Int {
     .sum(hole => if card.scores[hole] is :not_played { 0 } else { card.course.pars[hole] })
 }
 
-// Step 3. This is (over par - (rating - par) × holes played ÷ holes) × standard slope ÷ slope.
-pub spec fn differential(course: Course, played: Int, over_par: Int, formula: Formula) -> Int {
+// Step 3. This is (over par - (rating - par) × holes played ÷ holes - adjustment × holes played
+// ÷ 18) × standard slope ÷ slope. The adjustment is in whole strokes.
+pub spec fn differential(
+  course: Course,
+  played: Int,
+  over_par: Int,
+  adjustment: Int,
+  formula: Formula,
+) -> Int {
   holes = course.pars.size
+  rating_over_par = rating_less_par(course) * played * 18 + 10 * adjustment * played * holes
   nearest(
-    (10 * over_par * holes - rating_less_par(course) * played) * formula.standard_slope,
-    course.slope * holes,
+    (10 * over_par * holes * 18 - rating_over_par) * formula.standard_slope,
+    course.slope * holes * 18,
   )
 }
 
-pub spec fn card_differential(card: Card, held: Int?, formula: Formula) -> Int {
+pub spec fn card_differential(card: Card, held: Int?, adjustment: Int, formula: Formula) -> Int {
   over_par = adjusted_score(card, held, formula) - par_played(card)
-  differential(card.course, holes_played(card), over_par, formula)
+  differential(card.course, holes_played(card), over_par, adjustment, formula)
 }
 
 // A round, once it has been scored.
 pub spec data Scored { holes: Int, differential: Int }
 
 pub spec fn scored(card: Card, held: Int?, formula: Formula) -> Scored {
-  Scored { holes: holes_played(card), differential: card_differential(card, held, formula) }
+  Scored { holes: holes_played(card), differential: card_differential(card, held, 0, formula) }
 }
 
 // A round of all the course's holes, with this adjusted score.
 pub spec fn whole_round(course: Course, score: Int, formula: Formula) -> Scored {
   holes = course.pars.size
-  Scored { holes, differential: differential(course, holes, score - course.pars.sum(), formula) }
+  Scored { holes, differential: differential(course, holes, score - course.pars.sum(), 0, formula) }
 }
 
 // `rounds` are positions in the player's history, and `cuts` is the total that's been taken off.

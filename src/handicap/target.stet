@@ -107,7 +107,7 @@ fn keeps(history: History, course: Course, score: Int) -> Bool {
 
   round = Worth {
     holes_played: course.holes(),
-    differential: differential(course, course.holes(), score - course.par(), history.formula),
+    differential: differential(course, course.holes(), score - course.par(), 0, history.formula),
   }
 
   history.handicap() is some(today)
