@@ -4,6 +4,7 @@ import unicode
 import ./card { Card, Score }
 import ./committee { Override, Overrides }
 import ./competition { Competition }
+import ./conditions { Conditions }
 import ./course { Course }
 import ./formula { Formula }
 import ./history { History, career_of, replay, replay_to }
@@ -25,6 +26,7 @@ pub type Club {
   courses: Map<Text, Frozen<Course>> = Map(),
   players: Map<Text, Player> = Map(),
   events: Map<Text, Event> = Map(),
+  conditions: Conditions = Conditions.new(),
   is_members_only: Bool = false,
 }
   // A club that was given its members never gains a player, loses one or respells one.
@@ -335,11 +337,12 @@ pub fn Club.history(self, name: Str, morning: Date) -> History fails Problem {
     result.cards == @cards_of(name_key(name))
       and result.overrides.all == @overrides_of(name_key(name))
       and result.formula == @formula
+      and identical(result.conditions, @conditions)
       and result.today == morning.day_number()
   }
 
   player = @player(name)
-  replay(player.cards, player.overrides, @formula, morning)
+  replay(player.cards, player.overrides, @formula, morning, @conditions)
 }
 
 // Returns a competition's result sheet, from all the cards that have been entered in it.
@@ -408,7 +411,7 @@ spec fn Club.is_entrant(
   entrant.name == player.name
     and entrant.follows_rules(
       cards,
-      career_of(player.cards, player.overrides, @formula),
+      career_of(player.cards, player.overrides, @formula, @conditions),
       event.competition,
     )
 }
@@ -418,7 +421,7 @@ fn Club.entrant(self, key: Text, event: Event, rounds_so_far: Size) -> Entrant {
 
   player = @players[key]
   morning_after = event.competition.dates[rounds_so_far - 1].day_number() + 1
-  history = replay_to(player.cards, player.overrides, @formula, morning_after)
+  history = replay_to(player.cards, player.overrides, @formula, morning_after, @conditions)
   cards: List<Card?> = List.filled_by(rounds_so_far, round => event.cards.get((key, round)))
   Entrant.of(player.name, cards, history, event.competition)
 }

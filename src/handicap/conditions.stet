@@ -1,4 +1,53 @@
 // How much harder than usual the courses played, day by day.
+import time { Date }
+import ./course { Course }
+import ./timeline { Day }
 
 // The strokes by which 18 holes played harder. It's 0 on an ordinary day.
 pub type Adjustment = Int where -1 <= it <= 3
+
+// A course is known by its name as the club spells it. Every player's history has a copy of this,
+// so the entries are shared.
+pub type Conditions { by_course: Frozen<Map<Text, Map<Day, Adjustment>>> }
+
+pub data AlreadyEntered {}
+
+pub fn Conditions.new() -> Conditions {
+  claim every name: Text {
+    every day: Day { result.entry(name, day) is none }
+  }
+
+  Conditions { by_course: Frozen.of(Map<Text, Map<Day, Adjustment>>()) }
+}
+
+pub fn Conditions.add(edit self, course: Course, date: Date, adjustment: Adjustment)
+    fails AlreadyEntered {
+  claim fails == ((old self).entry(course.name, date.day_number()) is not none)
+  claim if fails { identical(self, old self) }
+  claim if succeeds {
+    every name: Text {
+      every day: Day {
+        @entry(name, day)
+          == if name == course.name and day == date.day_number() {
+            adjustment
+          } else {
+            (old self).entry(name, day)
+          }
+      }
+    }
+  }
+
+  if @entry(course.name, date.day_number()) is not none { fail AlreadyEntered {} }
+  @by_course.edit_value(
+    all => all.get_or_insert(course.name, Map())[date.day_number()] = adjustment
+  )
+}
+
+pub fn Conditions.entry(self, course_name: Str, day: Day) -> Adjustment? {
+  days = try @by_course.get(course_name)
+  days.get(day)
+}
+
+pub fn Conditions.on(self, course: Course, day: Day) -> Adjustment {
+  @entry(course.name, day) else 0
+}

@@ -5,6 +5,7 @@ import time { Date }
 import ./average
 import ./card { Card, Round, Worth, exact_worth }
 import ./committee { Override, Overrides }
+import ./conditions { Conditions }
 import ./formula { Formula }
 import ./limits
 import ./record { Record, Result, exact_result, exact_value }
@@ -16,6 +17,7 @@ import ./timeline { Basis, Day, Limits, Revision, Timeline, before_the_calendar 
 pub type History {
   pub readonly formula: Formula,
   pub readonly overrides: Overrides,
+  pub readonly conditions: Conditions,
   pub readonly today: Day,
   pub readonly timeline: Timeline,
   // In the order that they were played.
@@ -28,21 +30,22 @@ pub type History {
 }
   claim @today >= before_the_calendar
   // The results, and every morning's handicap, are just what rules.stet makes of the cards.
-  claim @record.ledger() == career_of(@cards, @overrides, @formula).ledger_on(@today)
+  claim @record.ledger() == career_of(@cards, @overrides, @formula, @conditions).ledger_on(@today)
   claim every day: Day {
     if day <= @today {
-      @timeline.held_on(day)?.units == career_of(@cards, @overrides, @formula).held_on(day)
+      @timeline.held_on(day)?.units
+        == career_of(@cards, @overrides, @formula, @conditions).held_on(day)
     }
   }
   claim every revision in @timeline.revisions { revision.day <= @today }
   claim if @low_since is some(first) { before_the_calendar <= first <= @today }
   claim every day in before_the_calendar..=@today {
-    career_of(@cards, @overrides, @formula).has_enough_for_low(day)
+    career_of(@cards, @overrides, @formula, @conditions).has_enough_for_low(day)
       == (@low_since is some(first) and first <= day)
   }
   // A new result brings a revision, even if that leaves the handicap as it was.
   claim every day in before_the_calendar + 1..=@today {
-    career = career_of(@cards, @overrides, @formula)
+    career = career_of(@cards, @overrides, @formula, @conditions)
     if career.set_on(day) is none and career.revised_by(day, career.ledger_on(day)) is not none {
       any revision in @timeline.revisions { revision.day == day }
     }
@@ -57,18 +60,23 @@ pub type History {
   }
   // Each revision gives the true reason for it.
   claim every revision in @timeline.revisions {
-    career = career_of(@cards, @overrides, @formula)
+    career = career_of(@cards, @overrides, @formula, @conditions)
     is_explained(revision, career, career.ledger_on(revision.day))
   }
   // The record, whose own claim is that it has each round just once, has seen all of the rounds.
   claim @record.rounds_seen == @rounds.size and @record.fits(@formula)
   // A result's positions lead to the cards that it came from.
   claim @rounds.map(round => round.card)
-    == career_of(@cards, @overrides, @formula).cards_before(@today)
-  // Every round was judged by the handicap that was held on the morning of its day.
+    == career_of(@cards, @overrides, @formula, @conditions).cards_before(@today)
+  // Every round was judged by the handicap that was held on the morning of its day, and has the
+  // adjustment for its own course and day.
   claim every round in @rounds {
     round.card.day() < @today
-      and round == round.card.score(@timeline.held_on(round.card.day()), @formula)
+      and round == round.card.score(
+        @timeline.held_on(round.card.day()),
+        @formula,
+        @conditions.on(round.card.course, round.card.day()),
+      )
   }
   // While an override is in force, its handicap is the one that's held.
   claim every each in @overrides.all {
@@ -84,7 +92,7 @@ pub type History {
         and @timeline.held_on(day) is some(held) {
       every earlier: Day {
         if day - @formula.low_days <= earlier < day
-            and career_of(@cards, @overrides, @formula).has_enough_for_low(earlier)
+            and career_of(@cards, @overrides, @formula, @conditions).has_enough_for_low(earlier)
             and not rules.is_reset(@overrides.all, earlier, day - 1)
             and @timeline.held_on(earlier) is some(before) {
           held <= before + @formula.hard_cap
@@ -93,10 +101,15 @@ pub type History {
     }
   }
 
-pub spec fn History.career(self) -> Career { career_of(@cards, @overrides, @formula) }
+pub spec fn History.career(self) -> Career { career_of(@cards, @overrides, @formula, @conditions) }
 
-pub spec fn career_of(cards: [Card], overrides: Overrides, formula: Formula) -> Career {
-  Career { cards, overrides: overrides.all, formula }
+pub spec fn career_of(
+  cards: [Card],
+  overrides: Overrides,
+  formula: Formula,
+  conditions: Conditions,
+) -> Career {
+  Career { cards, overrides: overrides.all, formula, conditions }
 }
 
 spec fn is_explained(revision: Revision, career: Career, ledger: Ledger) -> Bool {
@@ -118,17 +131,24 @@ spec fn is_explained(revision: Revision, career: Career, ledger: Ledger) -> Bool
 
 // Replays the cards that are dated before `morning`. They can be in any order, except that those of
 // one day are taken to have been played in the order given.
-pub fn replay(cards: [Card], overrides: Overrides, formula: Formula, morning: Date) -> History {
+pub fn replay(
+  cards: [Card],
+  overrides: Overrides,
+  formula: Formula,
+  morning: Date,
+  conditions: Conditions = Conditions.new(),
+) -> History {
   claim result.cards == cards
     and result.formula == formula
     and result.overrides == overrides
+    and identical(result.conditions, conditions)
     and result.today == morning.day_number()
   claim is_permutation(
     result.rounds.map(round => round.card),
     cards.filter(card => card.day() < morning.day_number()),
   )
 
-  replay_to(cards, overrides, formula, morning.day_number())
+  replay_to(cards, overrides, formula, morning.day_number(), conditions)
 }
 
 // This takes a day, since the morning after the calendar's last has no date.
@@ -137,12 +157,14 @@ internal fn replay_to(
   overrides: Overrides,
   formula: Formula,
   morning: Day,
+  conditions: Conditions,
 ) -> History {
   require morning >= before_the_calendar
 
   claim result.cards == cards
     and result.formula == formula
     and result.overrides == overrides
+    and identical(result.conditions, conditions)
     and result.today == morning
   claim is_permutation(
     result.rounds.map(round => round.card),
@@ -152,6 +174,7 @@ internal fn replay_to(
   var history = History {
     formula,
     overrides,
+    conditions,
     today: before_the_calendar,
     timeline: Timeline.new(),
     rounds: [],
@@ -168,6 +191,7 @@ internal fn replay_to(
     invariant history.cards == cards
       and history.formula == formula
       and history.overrides == overrides
+      and identical(history.conditions, conditions)
     invariant history.today == if at == 0 { before_the_calendar } else { days[at - 1][0].day() + 1 }
 
     history.wait_until(days_cards[0].day())
@@ -206,6 +230,7 @@ fn History.wait_until(edit self, day: Day) {
 
   claim @today == day and @cards == old @cards
   claim @formula == old @formula and @overrides == old @overrides and @rounds == old @rounds
+  claim identical(@conditions, old @conditions)
 
   while @today < day {
     @skip_quiet_days(day)
@@ -233,13 +258,15 @@ fn History.play_day(edit self, cards: [Card]) {
 
   claim @today == old @today + 1 and @cards == old @cards
   claim @formula == old @formula and @overrides == old @overrides
+  claim identical(@conditions, old @conditions)
   claim @rounds.map(round => round.card) == (old @rounds).map(round => round.card) + cards
 
   held = @handicap()
-  rounds = cards.map(card => card.score(held, @formula))
+  rounds = cards.map(card => card.score(held, @formula, @conditions.on(card.course, @today)))
   (record, revision) = @outcome_of(rounds.map(round => round.worth()))
-  prove rounds.map(round => round.worth()).map(exact_worth)
-    == cards.map(card => rules.scored(card, held?.units, @formula))
+  prove rounds.map(round => round.worth()).map(exact_worth) == cards.map(
+    card => rules.scored(card, held?.units, @career().adjustment(card.course, @today), @formula)
+  )
   prove record.ledger() == @career().ledger_on(@today + 1)
   prove (revision?.handicap else held)?.units == @career().held_on(@today + 1)
   prove @career().has_enough_for_low(@today + 1) == (record.recent.size >= @formula.low_after)

@@ -1,7 +1,7 @@
 import ./committee { Override }
 import ./course { Course }
 import ./formula { Cut, Handicap, Pick }
-import ./samples { card_of, date, flat, flat_card, override_of }
+import ./samples { card_of, date, flat, flat_card, heath, override_of }
 
 // The handicap is just the latest result, so only the brakes hold it back.
 const latest_only = Formula { recent: 1, picks: [Pick { results: 1, best: 1 }], cuts: [] }
@@ -186,4 +186,14 @@ test "the ends of every range can be replayed together" {
   )
   history = replay(cards, overrides_of([override_of(0, 0, each(-200.0, 200.0))]), formula, date(50))
   expect history.handicap() is some(held) and held <= 200.0
+}
+
+test "only the cards from an entry's course and day get its adjustment" {
+  var conditions = Conditions.new()
+  conditions.add(flat(), date(1), 2)
+  on_heath = Card { ..flat_card(1, 18), course: Frozen.of(heath()) }
+  cards = [flat_card(2, 13), flat_card(1, 13), on_heath, flat_card(1, 13), flat_card(0, 13)]
+  rounds = replay(cards, Overrides.new(), Formula {}, date(3), conditions).rounds
+  expect rounds.map(round => round.adjustment) == [0, 2, 0, 2, 0]
+  expect rounds.map(round => round.differential) == [13.0, 11.0, 16.5, 11.0, 13.0]
 }

@@ -4,6 +4,7 @@
 // Handicaps, differentials and cuts are Ints here, which count tenths.
 import ./card { Card, Score }
 import ./committee { Override }
+import ./conditions { Conditions }
 import ./course { Course }
 import ./formula { Cut, Formula, Pick }
 import ./tenths { nearest }
@@ -88,8 +89,11 @@ pub spec fn card_differential(card: Card, held: Int?, adjustment: Int, formula: 
 // A round, once it has been scored.
 pub spec data Scored { holes: Int, differential: Int }
 
-pub spec fn scored(card: Card, held: Int?, formula: Formula) -> Scored {
-  Scored { holes: holes_played(card), differential: card_differential(card, held, 0, formula) }
+pub spec fn scored(card: Card, held: Int?, adjustment: Int, formula: Formula) -> Scored {
+  Scored {
+    holes: holes_played(card),
+    differential: card_differential(card, held, adjustment, formula),
+  }
 }
 
 // A round of all the course's holes, with this adjusted score.
@@ -224,7 +228,12 @@ pub spec fn braked(proposed: Int, low: Int?, formula: Formula) -> Int {
 }
 
 // All that decides one player's handicaps. The rest of this file applies the steps day by day.
-pub spec data Career { cards: List<Card>, overrides: List<Override>, formula: Formula }
+pub spec data Career {
+  cards: List<Card>,
+  overrides: List<Override>,
+  formula: Formula,
+  conditions: Conditions,
+}
 
 // Returns the handicap on that morning.
 pub spec fn Career.held_on(self, day: Int) -> Int? {
@@ -262,7 +271,15 @@ pub spec fn Career.ledger_on(self, day: Int) -> Ledger {
 
   if day <= before_the_calendar { return Ledger {} }
   held = @held_on(day - 1)
-  @ledger_after(day - 1, @cards_on(day - 1).map(card => scored(card, held, @formula)))
+  @ledger_after(
+    day - 1,
+    @cards_on(day - 1).map(card => scored(card, held, @adjustment(card.course, day - 1), @formula)),
+  )
+}
+
+// Returns what's been entered for the conditions on that course and day, or else 0.
+pub spec fn Career.adjustment(self, course: Course, day: Int) -> Int {
+  @conditions.entry(course.name, day) else 0
 }
 
 // Returns the results that playing these rounds on `day` would leave.

@@ -7,7 +7,7 @@ proof fn whole_card(card: Card, held: Int?, formula: Formula) {
   require not card.scores.has(:not_played)
 
   claim card.course.pars.size <= score <= highest_score(card.course, held, formula)
-  claim rules.scored(card, held, formula) == whole_round(card.course, score, formula)
+  claim rules.scored(card, held, 0, formula) == whole_round(card.course, score, formula)
 
   prove rules.holes_played(card) == card.course.pars.size
 }
@@ -24,13 +24,13 @@ proof fn one_more_card(before: Career, after: Career, card: Card) {
   require agree_before(before, after, day), after.cards.filter(each => each.day() == day) == [card]
 
   claim after.held_on(day + 1)
-    == before.held_after(day, rules.scored(card, before.held_on(day), before.formula))
+    == before.held_after(day, rules.scored(card, before.held_on(day), 0, before.formula))
 
   past_is_settled(before, after, day, day)
   lowest_is_settled(before, after, day, day, day)
   prove after.cards_on(day) == [card]
   prove after.ledger_on(day + 1)
-    == before.ledger_after(day, [rules.scored(card, before.held_on(day), before.formula)])
+    == before.ledger_after(day, [rules.scored(card, before.held_on(day), 0, before.formula)])
 }
 
 proof fn past_is_settled(a: Career, b: Career, end: Int, day: Int) {
