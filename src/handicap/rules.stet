@@ -97,9 +97,12 @@ pub spec fn scored(card: Card, held: Int?, adjustment: Int, formula: Formula) ->
 }
 
 // A round of all the course's holes, with this adjusted score.
-pub spec fn whole_round(course: Course, score: Int, formula: Formula) -> Scored {
+pub spec fn whole_round(course: Course, score: Int, adjustment: Int, formula: Formula) -> Scored {
   holes = course.pars.size
-  Scored { holes, differential: differential(course, holes, score - course.pars.sum(), 0, formula) }
+  Scored {
+    holes,
+    differential: differential(course, holes, score - course.pars.sum(), adjustment, formula),
+  }
 }
 
 // `rounds` are positions in the player's history, and `cuts` is the total that's been taken off.
@@ -309,7 +312,8 @@ pub spec fn Career.held_after(self, day: Int, round: Scored) -> Int? {
 pub spec fn Career.is_kept(self, day: Int, course: Course, score: Int) -> Bool {
   day >= before_the_calendar
     and @held_on(day) is some(today)
-    and @held_after(day, whole_round(course, score, @formula)) is some(tomorrow)
+    and @held_after(day, whole_round(course, score, @adjustment(course, day), @formula))
+      is some(tomorrow)
     and tomorrow <= today
 }
 

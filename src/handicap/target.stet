@@ -4,6 +4,7 @@ part proofs/better_scores, proofs/target
 import time { Date }
 import ./card { Card, Worth, differential, hole_caps }
 import ./committee { Overrides }
+import ./conditions { Conditions }
 import ./course { Course }
 import ./formula { Formula }
 import ./history { History, filter_keeps_a_day, replay }
@@ -22,7 +23,8 @@ pub type Target =
   | set_by_committee
   | no_handicap
 
-// Returns the target for one round of all this course's holes, played on the history's `today`.
+// Returns the target for one round of all this course's holes, played on the history's `today`. It
+// allows for any conditions that have been entered for that course and day.
 pub fn on_course(history: History, course: Course) -> Target {
   spec best = course.holes()
   spec worst = highest_score(course, history.handicap()?.units, history.formula)
@@ -64,9 +66,11 @@ pub proof fn a_real_card_does_as_told(
   next_morning: Date,
   overrides: Overrides,
   formula: Formula,
+  conditions: Conditions,
 ) {
-  spec before = replay(cards, overrides, formula, card.date)
-  spec after = replay(later_cards, overrides, formula, next_morning)
+  spec before = replay(cards, overrides, formula, card.date, conditions)
+  spec after = replay(later_cards, overrides, formula, next_morning, conditions)
+  spec adjustment = before.career().adjustment(card.course, card.day())
   spec score = rules.adjusted_score(card, before.handicap()?.units, formula)
 
   require next_morning.day_number() == card.day() + 1
@@ -86,11 +90,11 @@ pub proof fn a_real_card_does_as_told(
   }
 
   one_more_card(before.career(), after.career(), card)
-  whole_card(card, before.handicap()?.units, formula)
+  whole_card(card, before.handicap()?.units, adjustment, formula)
 
   // The new replay gives just what the target supposed that this score would.
   prove after.handicap()?.units
-    == before.career().held_after(card.day(), whole_round(card.course, score, formula))
+    == before.career().held_after(card.day(), whole_round(card.course, score, adjustment, formula))
 
   if on_course(before, card.course) is :at_most(needed) and score > needed {
     lower_is_no_worse(before.career(), before.today, card.course, needed + 1, score)
@@ -105,9 +109,16 @@ pub proof fn a_real_card_does_as_told(
 fn keeps(history: History, course: Course, score: Int) -> Bool {
   claim result == history.career().is_kept(history.today, course, score)
 
+  adjustment = history.conditions.on(course, history.today)
   round = Worth {
     holes_played: course.holes(),
-    differential: differential(course, course.holes(), score - course.par(), 0, history.formula),
+    differential: differential(
+      course,
+      course.holes(),
+      score - course.par(),
+      adjustment,
+      history.formula,
+    ),
   }
 
   history.handicap() is some(today)

@@ -51,3 +51,14 @@ test "on an override's last day, no score may be enough" {
   overrides.add(override_of(90, 100, -5.0))
   expect target_after(fading(), flat(), overrides) == :out_of_reach
 }
+
+test "a target allows for the conditions on its own course and day" {
+  (adjustment, needed) = each((3, 85), (0, 82), (-1, 81))
+  var conditions = Conditions.new()
+  conditions.add(flat(), date(100), adjustment)
+  conditions.add(heath(), date(99), 3)
+  conditions.add(heath(), date(101), 3)
+  history = replay(fading(), Overrides.new(), Formula {}, date(100), conditions)
+  expect on_course(history, flat()) == :at_most(needed)
+  expect on_course(history, heath()) == :at_most(83)
+}

@@ -11,8 +11,8 @@ spec fn are_no_higher(a: [Int], b: [Int]) -> Bool {
 }
 
 proof fn lower_is_no_worse(career: Career, day: Int, course: Course, low: Int, high: Int) {
-  spec better = whole_round(course, low, career.formula)
-  spec worse = whole_round(course, high, career.formula)
+  spec better = whole_round(course, low, career.adjustment(course, day), career.formula)
+  spec worse = whole_round(course, high, career.adjustment(course, day), career.formula)
 
   require low <= high, day >= before_the_calendar
 

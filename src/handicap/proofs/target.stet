@@ -1,13 +1,14 @@
 // Why a real card, in a new replay, does what `keeps` says of its score.
 part of target
 
-proof fn whole_card(card: Card, held: Int?, formula: Formula) {
+proof fn whole_card(card: Card, held: Int?, adjustment: Int, formula: Formula) {
   spec score = rules.adjusted_score(card, held, formula)
 
   require not card.scores.has(:not_played)
 
   claim card.course.pars.size <= score <= highest_score(card.course, held, formula)
-  claim rules.scored(card, held, 0, formula) == whole_round(card.course, score, formula)
+  claim rules.scored(card, held, adjustment, formula)
+    == whole_round(card.course, score, adjustment, formula)
 
   prove rules.holes_played(card) == card.course.pars.size
 }
@@ -15,22 +16,23 @@ proof fn whole_card(card: Card, held: Int?, formula: Formula) {
 spec fn agree_before(a: Career, b: Career, day: Int) -> Bool {
   a.overrides == b.overrides
     and a.formula == b.formula
+    and identical(a.conditions, b.conditions)
     and a.cards.filter(card => card.day() < day) == b.cards.filter(card => card.day() < day)
 }
 
 proof fn one_more_card(before: Career, after: Career, card: Card) {
   spec day = card.day()
+  spec round =
+    rules.scored(card, before.held_on(day), before.adjustment(card.course, day), before.formula)
 
   require agree_before(before, after, day), after.cards.filter(each => each.day() == day) == [card]
 
-  claim after.held_on(day + 1)
-    == before.held_after(day, rules.scored(card, before.held_on(day), 0, before.formula))
+  claim after.held_on(day + 1) == before.held_after(day, round)
 
   past_is_settled(before, after, day, day)
   lowest_is_settled(before, after, day, day, day)
   prove after.cards_on(day) == [card]
-  prove after.ledger_on(day + 1)
-    == before.ledger_after(day, [rules.scored(card, before.held_on(day), 0, before.formula)])
+  prove after.ledger_on(day + 1) == before.ledger_after(day, [round])
 }
 
 proof fn past_is_settled(a: Career, b: Career, end: Int, day: Int) {
