@@ -1,10 +1,10 @@
-// The library's front door: a club, with its formula, courses, competitions and players' cards.
+// The library's front door: a club, with its formula, courses, conditions, competitions and cards.
 import time { Date }
 import unicode
 import ./card { Card, Score }
 import ./committee { Override, Overrides }
 import ./competition { Competition }
-import ./conditions { Conditions }
+import ./conditions { Adjustment, Conditions }
 import ./course { Course }
 import ./formula { Formula }
 import ./history { History, career_of, replay, replay_to }
@@ -29,6 +29,8 @@ pub type Club {
   conditions: Conditions = Conditions.new(),
   is_members_only: Bool = false,
 }
+  // No two courses have the same name, which is what `conditions` knows them by.
+  claim every key, course in @courses { key == name_key(course.name) }
   // A club that was given its members never gains a player, loses one or respells one.
   claim every method {
     @is_members_only == old @is_members_only
@@ -47,6 +49,7 @@ pub type Problem =
   | wrong_score_count(holes: Int, scores: Int)
   | nothing_played
   | refused_override(player: Text, from: Date, committee.Refusal)
+  | repeated_conditions(course: Text, Date)
   | repeated_competition(Text)
   | mixed_holes(competition: Text)
   | unknown_competition(Text)
@@ -69,6 +72,8 @@ pub Problem is Shown {
         "{player}'s override from {from} ends before it starts"
       :refused_override(player, from, :overlaps(other)) =>
         "{player}'s override from {from} overlaps the one from {other.from}"
+      :repeated_conditions(course, date) =>
+        "\"{course}\" has two entries for its conditions on {date}"
       :repeated_competition(name) => "two competitions are called \"{name}\""
       :mixed_holes(name) => "the courses of \"{name}\" don't all have the same number of holes"
       :unknown_competition(name) => "there's no competition called \"{name}\""
@@ -81,10 +86,15 @@ pub Problem is Shown {
 }
 
 // Makes a club that any player can join, with their first card or override.
-pub fn Club.new(take formula: Formula) -> Club { Club { formula } }
+pub fn Club.new(take formula: Formula) -> Club {
+  claim result.conditions.is_empty()
+
+  Club { formula }
+}
 
 // Makes a club whose players are just these members. It refuses anyone else's card or override.
 pub fn Club.of_members(take formula: Formula, members: [Text]) -> Club fails Problem {
+  claim if succeeds { result.conditions.is_empty() }
   claim if succeeds {
     result.is_members_only and result.formula == old formula and every key: Text {
       result.players.has(key) == members.any(name => name_key(name) == key)
@@ -106,7 +116,7 @@ pub fn Club.of_members(take formula: Formula, members: [Text]) -> Club fails Pro
 pub fn Club.add_course(edit self, take course: Course) fails Problem {
   claim if fails { identical(self, old self) }
   claim @formula == old @formula and identical(@players, old @players)
-  claim identical(@events, old @events)
+  claim identical(@events, old @events) and identical(@conditions, old @conditions)
   claim if succeeds {
     added = old course
     not (old @courses).has(name_key(added.name)) and every other: Text {
@@ -118,6 +128,40 @@ pub fn Club.add_course(edit self, take course: Course) fails Problem {
   key = key_of(course.name)
   if @courses.has(key) { fail :repeated_course(course.name) }
   @courses[key] = Frozen.of(course)
+}
+
+// Says how much harder than usual a course played on one day. Add the course first. That day's
+// cards can be added before or after.
+pub fn Club.add_conditions(edit self, course_name: Str, date: Date, adjustment: Adjustment)
+    fails Problem {
+  claim if fails { identical(self, old self) }
+  claim identical(self, Club { ..old self, conditions: @conditions })
+  claim succeeds
+    == (name_key(course_name) != ""
+      and @courses.get(name_key(course_name)) is some(named)
+      and (old @conditions).entry(named.name, date.day_number()) is none)
+
+  // That course and day get the adjustment, and no other course or day does.
+  claim if succeeds {
+    every key, course in @courses {
+      every day: Int {
+        is_entered = key == name_key(course_name) and day == date.day_number()
+        @conditions.entry(course.name, day)
+          == if is_entered { adjustment } else { (old @conditions).entry(course.name, day) }
+      }
+    }
+  }
+
+  // Nor does a course that's added later.
+  claim every name: Text {
+    every day: Int {
+      name_key(name) == name_key(course_name)
+        or @conditions.entry(name, day) == (old @conditions).entry(name, day)
+    }
+  }
+
+  course = @course(course_name)
+  @conditions.add(course, date, adjustment) catch _ { fail :repeated_conditions(course.name, date) }
 }
 
 // Add its courses first.
@@ -151,7 +195,7 @@ pub fn Club.add_card(edit self, player: Str, date: Date, course_name: Str, take 
     fails Problem {
   claim if fails { identical(self, old self) }
   claim @formula == old @formula and identical(@courses, old @courses)
-  claim identical(@events, old @events)
+  claim identical(@events, old @events) and identical(@conditions, old @conditions)
   claim if succeeds {
     @has_gained_card(old self, player, date, course_name, old scores)
   }
@@ -196,6 +240,7 @@ pub fn Club.enter_card(
 ) fails Problem {
   claim if fails { identical(self, old self) }
   claim @formula == old @formula and identical(@courses, old @courses)
+  claim identical(@conditions, old @conditions)
 
   // To the player's handicap, it's just what `add_card` would have made it.
   claim if succeeds {
@@ -255,7 +300,7 @@ fn Event.next_round(self, player: Str, date: Date, course_name: Str) -> Size fai
 pub fn Club.add_override(edit self, player: Str, added: Override) fails Problem {
   claim if fails { identical(self, old self) }
   claim @formula == old @formula and identical(@courses, old @courses)
-  claim identical(@events, old @events)
+  claim identical(@events, old @events) and identical(@conditions, old @conditions)
   claim if succeeds {
     every other: Text {
       @cards_of(other) == (old self).cards_of(other)

@@ -128,3 +128,28 @@ test "an entry that's refused changes nothing" {
   expect club.enter_card("Cup", " ", date(0), "Flat", scores) fails :blank_name
   expect club == before
 }
+
+test "conditions count for every player, whether they're added before or after the cards" {
+  var club = sample_club()
+  scores = flat_card(0, 13).scores
+  club.add_card("Ann", date(0), "Flat", scores)
+  earlier = club.history("Ann", date(1))
+  club.add_conditions(" FLAT", date(0), 2)
+  club.add_card("Ann", date(0), "flat", scores)
+  club.add_card("Bo", date(0), "Flat", scores)
+
+  expect club.history("Ann", date(1)).rounds.map(round => round.differential) == [11.0, 11.0]
+  expect club.history("Bo", date(1)).rounds.map(round => round.differential) == [11.0]
+  expect earlier.conditions.on(flat(), date(0).day_number()) == 0
+}
+
+test "conditions that are refused change nothing" {
+  var club = sample_club()
+  club.add_conditions("Flat", date(0), each(0, 1))
+  before = copy club
+
+  expect club.add_conditions("flat", date(0), each(0, 1)) fails :repeated_conditions("Flat", _)
+  expect club.add_conditions("Moor", date(0), each(0, 1)) fails :unknown_course("Moor")
+  expect club.add_conditions(" ", date(0), 1) fails :blank_name
+  expect club == before
+}

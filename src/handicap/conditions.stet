@@ -13,11 +13,15 @@ pub type Conditions { by_course: Frozen<Map<Text, Map<Day, Adjustment>>> }
 pub data AlreadyEntered {}
 
 pub fn Conditions.new() -> Conditions {
-  claim every name: Text {
-    every day: Day { result.entry(name, day) is none }
-  }
+  claim result.is_empty()
 
   Conditions { by_course: Frozen.of(Map<Text, Map<Day, Adjustment>>()) }
+}
+
+pub spec fn Conditions.is_empty(self) -> Bool {
+  every name: Text {
+    every day: Day { @entry(name, day) is none }
+  }
 }
 
 pub fn Conditions.add(edit self, course: Course, date: Date, adjustment: Adjustment)

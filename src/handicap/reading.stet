@@ -8,6 +8,7 @@ import ./card { Score, Strokes }
 import ./club { Club }
 import ./committee { Override }
 import ./competition { Competition }
+import ./conditions { Adjustment }
 import ./course { Course }
 import ./formula { Formula, Handicap }
 
@@ -20,6 +21,7 @@ data ClubFile {
   members: List<Text>? = none,
   overrides: List<OverrideEntry> = [],
   competitions: List<Competition> = [],
+  conditions: List<ConditionsEntry> = [],
 }
 
 data OverrideEntry {
@@ -30,6 +32,8 @@ data OverrideEntry {
   reason: Text = "",
   resets_low: Bool = false,
 }
+
+data ConditionsEntry { date: Date, course: Text, adjustment: Adjustment }
 
 ClubFile is Json
 
@@ -47,6 +51,10 @@ fn club_from(file: ClubFile) -> Club {
   }
 
   for course in file.courses { club.add_course(course) }
+  for entry in file.conditions {
+    club.add_conditions(entry.course, entry.date, entry.adjustment)
+  }
+
   for competition in file.competitions { club.add_competition(competition) }
   for entry in file.overrides {
     added = Override {

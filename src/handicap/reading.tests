@@ -416,3 +416,33 @@ test "the competition column is like any extra one, unless the club has competit
   expect cards_error(text, each(club_json(), club_with(""))) == "accepted"
   expect cards_error(text, club_with(cup)) == `two columns have the same name, "competition"`
 }
+
+const gale = `{"date":"2026-01-02","course":"Pitch","adjustment":3}`
+
+fn with_conditions(entries: Str) -> Text { club_json(",\"conditions\":[{entries}]") }
+
+test "conditions are read in any order, and an empty list is like none" {
+  calm = `{"adjustment":-1,"course":" pitch","date":"2026-01-01"}`
+  var expected = read_club(club_json())
+  expect read_club(with_conditions("")) == expected
+
+  expected.add_conditions("Pitch", samples.date(0), -1)
+  expected.add_conditions("Pitch", samples.date(1), 3)
+  expect read_club(with_conditions(each("{gale},{calm}", "{calm},{gale}"))) == expected
+}
+
+fn gale_error(good: Str, bad: Str) -> Text { club_error(with_conditions(gale.replace(good, bad))) }
+
+test "a bad entry in the conditions is refused" {
+  expect gale_error("3", each("4", "-2")) == `"conditions[0].adjustment": must be -1 to 3`
+  expect gale_error("3", each("1.5", `"2"`, "null")).starts_with(`"conditions[0].adjustment": `)
+  expect gale_error("01-02", "02-30").starts_with(`"conditions[0].date": `)
+  expect gale_error("Pitch", "Moor") == `there's no course called "Moor"`
+  expect gale_error("}", `,"wind":9}`)
+    == `"conditions[0]": line 1: the name at column 162 isn't allowed here`
+  expect gale_error(`"date":"2026-01-02",`, "") == `"conditions[0].date": is needed`
+  expect gale_error(`"course":"Pitch",`, "") == `"conditions[0].course": is needed`
+  expect gale_error(`,"adjustment":3`, "") == `"conditions[0].adjustment": is needed`
+  expect gale_error(gale, "{gale},{gale.replace("3", each("3", "0"))}")
+    == `"Pitch" has two entries for its conditions on 2026-01-02`
+}
