@@ -1,7 +1,7 @@
 // Lays out what the library works out, for people to read.
 import printf { replace_control_chars }
 import time { Date }
-import unicode { format_table }
+import unicode { Align, format_table }
 import ./handicap/average { Average }
 import ./handicap/club { Club }
 import ./handicap/history { History }
@@ -150,8 +150,10 @@ fn results_section(history: History, counted: [Result]) -> Text {
 }
 
 const round_headings: List<Text> = [
-  "Round", "Date", "Course", "Holes", "Held", "Adjusted", "Differential",
+  "Round", "Date", "Course", "Holes", "Held", "Adjusted", "Conditions", "Differential",
 ]
+
+const conditions_column = 6
 
 // Rounds are numbered from 1.
 fn round_cells(history: History, position: Size) -> List<Text> {
@@ -163,12 +165,27 @@ fn round_cells(history: History, position: Size) -> List<Text> {
     "{round.holes_played}",
     or_none(round.held),
     "{round.adjusted_score}",
+    adjustment_text(round.adjustment),
     "{round.differential}",
   ]
 }
 
-fn rounds_table(rows: [List<Text>]) -> Text {
-  format_table(rows, [:right, :left, :left, :right, :right, :right, :right, :right, :right, :right])
+fn adjustment_text(adjustment: Int) -> Text {
+  if adjustment == 0 { "" } else if adjustment > 0 { "+{adjustment}" } else { "{adjustment}" }
+}
+
+// The first row is the headings. Conditions is left out if it's blank in all the others.
+fn rounds_table(take rows: List<List<Text>>) -> Text {
+  if rows[1..].all(row => row[conditions_column].is_empty()) {
+    for edit row in rows { _ = row.remove(conditions_column) }
+  }
+
+  // Only the date and the course aren't figures.
+  format_table(rows, List.filled_by(rows[0].size, at => if at is 1 | 2 {
+    Align.left
+  } else {
+    Align.right
+  }))
 }
 
 fn targets_section(club: Club, history: History, held: Tenths) -> Text {

@@ -235,3 +235,31 @@ test "history names just the cuts that were earned, each on the morning after" (
 
   expect named == earned
 }
+
+test "show has the conditions of rounds that are joined or waiting" {
+  var club = busy_club()
+  for (day, adjustment) in [(1, 3), (2, 0), (5, -1)] {
+    club.add_conditions("Flat", date(day), adjustment)
+  }
+
+  expect show(club, "Ann", date(6)).contains("""
+    Round  Date        Course  Holes  Held  Adjusted  Conditions  Differential   Result  Cuts  Counts as
+        1  2026-01-01  Flat       18  none        92                      20.0     20.0   1.1
+        4  2026-01-04  Flat       18  19.9        88                      16.0     16.0   1.1
+        5  2026-01-04  Flat       18  19.9        82                      10.0     10.0   1.1        8.9
+        2  2026-01-02  Flat        6  19.9        27          +3           2.0   joined
+        3  2026-01-03  Flat        6  19.9        28                       4.0   joined
+        6  2026-01-04  Flat        6  19.9        29                       5.0     11.0   1.1        9.9
+        7  2026-01-05  Flat        4   9.4        17                       1.0  waiting
+        8  2026-01-06  Flat        5   9.4        22          -1           2.3  waiting
+
+    """)
+}
+
+test "a table only has the conditions if one of its own rounds does" {
+  var club = club_with([20, 25, 9])
+  club.add_conditions("Flat", date(0), 1)
+  expect show(club, "Ann", date(2)).contains("Conditions")
+  expect not show(club, "Ann", date(3)).contains("Conditions")
+  expect full_history(club, "Ann", date(3)).contains("Conditions")
+}
