@@ -453,7 +453,7 @@ fn cup_json(
 }
 
 // Writes a club with Flat, Hill and Nine, where each of `holders` has that handicap all year.
-fn write_cup_club(competitions: Str?, holders: [(Str, Str)]) {
+fn write_cup_club(competitions: Str?, holders: [(Str, Str)], more: Str = "") {
   courses = [
     course_json("Flat", "72.0", 113, 4, 18),
     course_json("Hill", "74.5", 130, 5, 18),
@@ -466,7 +466,7 @@ fn write_cup_club(competitions: Str?, holders: [(Str, Str)]) {
   listed = competitions.map(entries => ",\"competitions\":[{entries}]") else ""
   write_file(
     "club",
-    "\{\"courses\":[{courses.join(",")}],\"overrides\":[{overrides.join(",")}]{listed}}",
+    "\{\"courses\":[{courses.join(",")}],\"overrides\":[{overrides.join(",")}]{listed}{more}}",
   )
 }
 
@@ -672,5 +672,163 @@ test "a sheet includes today's cards" with scenarios {
     write_cup_club(cup_json(dates: "\"{day}\""), [])
     write_entries([cup_row("Ann", 80).replace("2026-05-09", day)])
     expect cup_lines() == ["no handicap Ann none none 80 none none none"]
+  })
+}
+
+fn may_entry(day: Int, course: Str, adjustment: Int) -> Text {
+  "\{\"date\":\"2026-05-{day.zero_pad(2)}\",\"course\":\"{course}\",\"adjustment\":{adjustment}}"
+}
+
+fn conditions_json(entries: [Text]) -> Text { ",\"conditions\":[{entries.join(",")}]" }
+
+fn write_conditions(entries: [Text]) { write_cup_club(none, [], conditions_json(entries)) }
+
+fn report_for_may_20(command: Str) -> Text {
+  run = run_command("{command} --on 2026-05-20")
+  expect run.stderr == "" and run.exit_code == 0
+  run.stdout
+}
+
+test "every card from a course and day gets its adjustment, and no other" with scenarios {
+  with_tool(() => {
+    (adjustment, cells) = each((2, "+2          11.0"), (-1, "-1          14.0"))
+    write_conditions([may_entry(9, " flat", adjustment)])
+    row = may_row(9, "Ann", 85)
+    write_scores([row, row, row.replace("Flat", "Hill"), may_row(10, "Ann", 85)])
+    expected: List<Text> = [
+      "Round  Date        Course  Holes  Held  Adjusted  Conditions  Differential",
+      "    1  2026-05-09  Flat       18  none        85          {cells}",
+      "    2  2026-05-09  Flat       18  none        85          {cells}",
+      "    3  2026-05-09  Hill       18  none        85                       9.1",
+      "    4  2026-05-10  Flat       18   7.1        85                      13.0",
+    ]
+    expect report_for_may_20("history club scores Ann").contains("\n{expected.join("\n")}\n\n")
+
+    shown = report_for_may_20("show club scores Ann")
+    for line in expected { expect shown.contains("\n{line}  ") }
+  })
+}
+
+test "a differential with an adjustment is rounded once" with scenarios {
+  with_tool(() => {
+    write_conditions([may_entry(9, "Hill", 1)])
+    write_scores([may_row(9, "Ann", 85).replace("Flat", "Hill")])
+    expect report_for_may_20("history club scores Ann").ends_with(" 85          +1           8.3\n")
+  })
+}
+
+test "each of a set of joined rounds has its own adjustment" with scenarios {
+  with_tool(() => {
+    write_conditions([may_entry(9, "Nine", 1), may_entry(10, "Flat", 3)])
+    write_scores([
+      "2026-05-09,Ann,Nine,{"5 ".repeat(9)}",
+      "2026-05-10,Ann,Flat,{"5 ".repeat(14)}- - - -",
+    ])
+    expect report_for_may_20("show club scores Ann").ends_with("""
+      Round  Date        Course  Holes  Held  Adjusted  Conditions  Differential  Result  Cuts  Counts as
+          1  2026-05-09  Nine        9  none        45          +1           8.5  joined
+          2  2026-05-10  Flat       14  none        70          +3          11.7    15.8
+
+      """)
+  })
+}
+
+fn write_86_on_may_9() { write_scores(three_rounds("Ann") + [may_row(9, "Ann", 86)]) }
+
+test "an adjustment can earn a cut, but doesn't change that morning's handicap" with scenarios {
+  with_tool(() => {
+    (more, round, revision) = each(
+      ("", "86          14.0", "13.0  4               best 1 of 4 less 1.0 is 13.0"),
+      (
+        conditions_json([may_entry(9, "Flat", 3)]),
+        "86          +3          11.0",
+        " 9.0  4               best 1 of 4 less 1.0 is 9.0; round 4 earned a cut of 1.0",
+      ),
+    )
+    write_cup_club(none, [], more)
+    write_86_on_may_9()
+    out = report_for_may_20("history club scores Ann")
+    expect out.contains("2026-05-09  Flat       18  18.0        {round}\n")
+    expect out.ends_with("2026-05-10      {revision}\n")
+  })
+}
+
+test "an adjustment doesn't change an adjusted score" with scenarios {
+  with_tool(() => {
+    (more, rest) =
+      each(("", "21.0"), (conditions_json([may_entry(9, "Flat", 3)]), "+3          18.0"))
+    write_cup_club(none, [("Di", "20.0")], more)
+    write_scores(["2026-05-09,Di,Flat,12{" 5".repeat(17)}"])
+    expect report_for_may_20("history club scores Di").contains(" 20.0        93          {rest}\n")
+  })
+}
+
+test "an adjustment changes a competition's later rounds, but not that day's" with scenarios {
+  with_tool(() => {
+    (more, new_handicap, second_round) = each(
+      (conditions_json([may_entry(9, "Flat", 3)]), "9.0", "9.0 9 86 +5 +2 10.0"),
+      ("", "13.0", "13.0 12 86 +2 -1 14.0"),
+    )
+    write_cup_club(cup_json(dates: `"2026-05-09","2026-05-10"`), [], more)
+    rows = three_rounds("Ann").map(row => "{row},") + [cup_row("Ann", 86)]
+    write_entries(rows)
+    expect cup_lines() == ["1 Ann 18.0 17 86 -3 -3 {new_handicap}"]
+
+    write_entries(rows + [cup_row("Ann", 86, day: 10)])
+    expect cup_lines() == ["1 Ann 18.0 17 86 -3 {second_round}"]
+  })
+}
+
+test "conditions that adjust no card change no report" with scenarios {
+  with_tool(() => {
+    command = each("list club scores", "show club scores Ann", "history club scores Ann")
+    write_cup_club(none, [])
+    write_86_on_may_9()
+    without = report_for_may_20(command)
+    expect not without.contains("Conditions")
+
+    entries: List<List<Text>> = [
+      [],
+      [may_entry(9, "Flat", 0)],
+      [may_entry(9, "Hill", 3), may_entry(8, "Flat", 3)],
+    ]
+    write_conditions(entries[each(0..3)])
+    expect report_for_may_20(command) == without
+  })
+}
+
+test "a bad entry in the conditions exits with 1" with scenarios {
+  with_tool(() => {
+    good = may_entry(9, "Flat", 1)
+    (entries, message) = each(
+      (may_entry(9, "Flat", 4), `"conditions[0].adjustment": must be -1 to 3`),
+      (may_entry(9, "Flat", -2), `"conditions[0].adjustment": must be -1 to 3`),
+      (good.replace(":1}", ":1.5}"), `"conditions[0].adjustment": must be a whole number`),
+      (may_entry(9, "Moor", 1), `there's no course called "Moor"`),
+      (good.replace(`"date":"2026-05-09",`, ""), `"conditions[0].date": is needed`),
+      (
+        "{good},{may_entry(9, "flat", 1)}",
+        `"Flat" has two entries for its conditions on 2026-05-09`,
+      ),
+    )
+    write_conditions([entries])
+    write_86_on_may_9()
+    expect run_command("list club scores") == failed(1, "club: {message}")
+  })
+}
+
+test "the target that's printed for a day with an entry is true of a real card" with scenarios {
+  with_tool(() => {
+    (adjustment, needed) = each((3, 94), (-1, 90))
+    write_conditions([may_entry(9, "Flat", adjustment)])
+    write_scores(three_rounds("Ann"))
+    expect listed("2026-05-08") == ["Ann 18.0 18.0 3 Flat 91 or better"]
+    expect listed("2026-05-09") == ["Ann 18.0 18.0 3 Flat {needed} or better"]
+    expect run_command("show club scores Ann --on 2026-05-09").stdout
+      .contains("Flat     72                18  {needed} or better\n")
+
+    (score, held) = each((needed, "18.0"), (needed + 1, "19.0"))
+    write_scores(three_rounds("Ann") + [may_row(9, "Ann", score)])
+    expect listed("2026-05-10")[0].starts_with("Ann {held} ")
   })
 }
