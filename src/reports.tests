@@ -222,6 +222,9 @@ test "history names just the cuts that were earned, each on the morning after" (
   }
 
   for each in season.overrides.all { club.add_override("Ann", each) }
+  for entry in season.entries {
+    club.add_conditions(entry.course.name, date(entry.day), entry.adjustment)
+  }
 
   var named = List<Text>()
   for line in full_history(club, "Ann", date(season_days)).lines() {

@@ -9,7 +9,7 @@ import ./course { Course }
 import ./formula { Formula, Pick }
 import ./model { modeled }
 import ./samples { cup, date, flat, override_of }
-import ./seasons { Season }
+import ./seasons { Entry, Season, some_entries }
 import ./sheet { Line }
 import ./tenths { Tenths }
 
@@ -27,6 +27,7 @@ data Meeting {
   tees: List<Course>,
   competition: Competition,
   golfers: List<Golfer>,
+  entries: List<Entry>,
 }
 
 fn meeting_from(seed: u32) -> Meeting {
@@ -49,6 +50,7 @@ fn meeting_from(seed: u32) -> Meeting {
     tees,
     competition,
     golfers: names.map(name => some_golfer(edit rng, name, tees, played)),
+    entries: some_entries(edit rng, tees, end_day),
   }
 }
 
@@ -115,6 +117,10 @@ fn Meeting.club(self) -> Club {
     }
   }
 
+  for entry in @entries {
+    club.add_conditions(entry.course.name, date(entry.day), entry.adjustment)
+  }
+
   club
 }
 
@@ -179,7 +185,13 @@ fn model_entrants(meeting: Meeting) -> List<ModelEntrant> {
   days = competition.dates.map(day => day.day_number() - date(0).day_number())
   for golfer in meeting.golfers.filter(each => each.rows.any(row => row.is_entered)) {
     all_cards = golfer.rows.map(row => row.card)
-    season = Season { formula: meeting.formula, cards: all_cards, overrides: golfer.overrides }
+    season = Season {
+      formula: meeting.formula,
+      cards: all_cards,
+      overrides: golfer.overrides,
+      entries: meeting.entries,
+    }
+
     mornings = modeled(season, end_day).mornings
     var rounds = List<ModelRound?>(), reason = ""
     for at, entered in model_cards(golfer, competition)[..so_far] {
@@ -307,6 +319,14 @@ test "no later card or override changes a score or a place" (seed: u32) {
   }
 
   expect without_new_handicaps(later.club()) == without_new_handicaps(meeting.club())
+}
+
+test "no conditions on the last day or later change a score or a place" (seed: u32) {
+  meeting = meeting_from(seed)
+  earlier =
+    meeting.entries.filter(entry => meeting.competition.dates.any(day => date(entry.day) < day))
+  expect without_new_handicaps(Meeting { ..meeting, entries: earlier }.club())
+    == without_new_handicaps(meeting.club())
 }
 
 test "entering a card makes no difference to a player's history" (seed: u32) {

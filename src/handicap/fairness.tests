@@ -74,6 +74,27 @@ test "later golf never rewrites an earlier handicap" (seed: u32, day: TestDay) {
     == then.timeline.revisions
 }
 
+test "no entry changes a handicap or an adjusted score on or before its date" (
+  seed: u32,
+  day: TestDay,
+) {
+  season = season_from(seed)
+  without = Season { ..season, entries: season.entries.filter(entry => entry.day < day) }
+  histories = [season, without].map(each => each.on(season_days))
+  revisions = histories.map(
+    history => history.timeline.revisions.filter(revision => revision.date() <= date(day))
+  )
+  expect revisions[0] == revisions[1]
+
+  scores = histories.map(history => {
+    history.rounds
+      .filter(round => round.card.date <= date(day))
+      .map(round => (round.held, round.adjusted_score))
+  })
+
+  expect scores[0] == scores[1]
+}
+
 test "resetting the low changes nothing before its first day" (seed: u32) {
   season = season_from(seed)
   last = season.overrides.all.last() else return

@@ -10,8 +10,8 @@ fn nearest(numerator: Int, denominator: Int) -> Int {
   if (numerator - below * denominator) * 2 >= denominator { below + 1 } else { below }
 }
 
-fn model_differential(card: Card, held: Int, formula: Formula) -> Int {
-  course = card.course
+fn model_differential(card: Card, held: Int, season: Season) -> Int {
+  (course, formula) = (card.course, season.formula)
   holes = course.pars.size
   rating_over_par = course.rating.units - 10 * course.pars.sum()
   strokes = nearest(
@@ -24,15 +24,20 @@ fn model_differential(card: Card, held: Int, formula: Formula) -> Int {
   for dealt in 0..strokes { caps[hardest_first[dealt % holes]] += 1 }
   for returned in 0..-strokes { caps[hardest_first[holes - 1 - returned % holes]] -= 1 }
 
+  adjustment = season.entries
+    .filter(entry => entry.course.name == course.name and date(entry.day) == card.date)
+    .sum(entry => Int(entry.adjustment))
+
   var over_rating = 0
   for hole, score in card.scores {
     if score is :not_played { continue }
     var counted = max(caps[hole], 1)
     if score is :strokes(taken) and taken < counted { counted = taken }
-    over_rating += (counted - course.pars[hole]) * 10 * holes - rating_over_par
+    over_rating += ((counted - course.pars[hole]) * 10 * holes - rating_over_par) * 18
+    over_rating -= adjustment * 10 * holes
   }
 
-  nearest(over_rating * formula.standard_slope, course.slope * holes)
+  nearest(over_rating * formula.standard_slope, course.slope * holes * 18)
 }
 
 fn model_average(results: [Int], formula: Formula) -> Int? {
@@ -83,7 +88,7 @@ pub fn modeled(season: Season, last_day: Int) -> Modeled {
     results_before = results.size
     for card in season.cards.filter(each => each.date == date(day)) {
       round += 1
-      differential = model_differential(card, held else formula.maximum.units, formula)
+      differential = model_differential(card, held else formula.maximum.units, season)
       holes = card.scores.count(score => score != :not_played)
       if holes == 18 {
         results.push(differential)

@@ -3,6 +3,7 @@
 import random { Rng }
 import ./card { Card, Score }
 import ./committee { Override, Overrides }
+import ./conditions { Adjustment, Conditions }
 import ./course { Course }
 import ./formula { Cut, Formula, Pick }
 import ./history { History, replay }
@@ -12,9 +13,26 @@ import ./tenths { Tenths }
 // Every card is dated before this test day.
 pub const season_days = 90
 
-pub data Season { formula: Formula, cards: List<Card>, overrides: Overrides }
+// The conditions on a course, on a test day.
+pub data Entry { course: Course, day: Int, adjustment: Adjustment }
 
-pub fn Season.on(self, day: Int) -> History { replay(@cards, @overrides, @formula, date(day)) }
+pub data Season {
+  formula: Formula,
+  cards: List<Card>,
+  overrides: Overrides,
+  entries: List<Entry> = [],
+}
+
+pub fn Season.on(self, day: Int) -> History {
+  var conditions = Conditions.new()
+  for entry in @entries {
+    conditions.add(entry.course, date(entry.day), entry.adjustment) catch _ {
+      panic("a repeated entry")
+    }
+  }
+
+  replay(@cards, @overrides, @formula, date(day), conditions)
+}
 
 pub fn season_from(seed: u32) -> Season {
   var rng = random.new(seed)
@@ -36,7 +54,23 @@ pub fn season_from(seed: u32) -> Season {
     first = last + 1 + rng.below(2) * rng.below(season_days)
   }
 
-  Season { formula, cards, overrides }
+  Season { formula, cards, overrides, entries: some_entries(edit rng, courses(), season_days) }
+}
+
+// Makes entries for none, a third or two thirds of the courses' days, in no order.
+pub fn some_entries(edit rng: Rng, tees: [Course], last_day: Int) -> List<Entry> {
+  thirds = rng.below(3)
+  var entries = List<Entry>()
+  for course in tees {
+    for day in 0..=last_day {
+      if rng.below(3) < thirds {
+        entries.push(Entry { course, day, adjustment: rng.below(5) - 1 })
+      }
+    }
+  }
+
+  rng.shuffle(edit entries)
+  entries
 }
 
 fn some_formula(edit rng: Rng) -> Formula {
