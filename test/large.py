@@ -1,5 +1,6 @@
 #!/usr/bin/env python3
-"""Replays a large club through the built program, and checks the cap on what it prints.
+"""Replays a large club through the built program, and checks the cap on what it prints. Then it
+gives every day an entry in the conditions, and checks the differentials.
 
 The first argument, if any, is the number of players. Each plays weekly for ten years.
 """
@@ -32,9 +33,13 @@ def run(command, *player):
     return out
 
 
-with open("club.json", "w") as file:
-    holes = {"pars": [4] * 18, "stroke_indexes": list(range(1, 19))}
-    json.dump({"courses": [{"name": "Flat", "rating": 72.0, "slope": 113, **holes}]}, file)
+def write_club(**more):
+    with open("club.json", "w") as file:
+        holes = {"pars": [4] * 18, "stroke_indexes": list(range(1, 19))}
+        json.dump({"courses": [{"name": "Flat", "rating": 72.0, "slope": 113, **holes}], **more}, file)
+
+
+write_club()
 
 with open("scores.csv", "w") as file:
     file.write("date,player,course,scores\n")
@@ -67,3 +72,17 @@ for line in rounds:
 assert capped > 0, "the cap was never reached"
 
 assert run("show", "Keen").startswith(f"Keen holds {revisions[-1].split()[1]} ")
+
+days = random.sample(range(DAILY_ROUNDS), DAILY_ROUNDS)
+adjustments = {str(START + datetime.timedelta(day)): random.randint(-1, 3) for day in days}
+write_club(conditions=[{"date": date, "course": "Flat", "adjustment": by} for date, by in adjustments.items()])
+assert len(run("list").splitlines()[3:]) == PLAYERS + 1
+
+rounds = run("history", "Keen").split("\n\n")[1].splitlines()[1:]
+assert len(rounds) == DAILY_ROUNDS
+for line in rounds:
+    _, date, _, holes, _, adjusted, *shown, differential = line.split()
+    by = adjustments[date]
+    assert shown == ([f"{by:+}"] if by else []), line
+    eighteenths = 18 * (int(adjusted) - 4 * int(holes)) - by * int(holes)
+    assert int(differential.replace(".", "")) == (10 * eighteenths + 9) // 18, line
