@@ -140,8 +140,12 @@ pub fn Club.add_conditions(edit self, course_name: Str, date: Date, adjustment: 
     == (name_key(course_name) != ""
       and @courses.get(name_key(course_name)) is some(named)
       and (old @conditions).entry(named.name, date.day_number()) is none)
+  claim if succeeds {
+    @courses.get(name_key(course_name)) is some(named)
+      and @conditions.has_gained(old @conditions, named, date.day_number(), adjustment)
+  }
 
-  // That course and day get the adjustment, and no other course or day does.
+  // So however its name was typed, that course gets the adjustment, and none of the others does.
   claim if succeeds {
     every key, course in @courses {
       every day: Int {
@@ -149,14 +153,6 @@ pub fn Club.add_conditions(edit self, course_name: Str, date: Date, adjustment: 
         @conditions.entry(course.name, day)
           == if is_entered { adjustment } else { (old @conditions).entry(course.name, day) }
       }
-    }
-  }
-
-  // Nor does a course that's added later.
-  claim every name: Text {
-    every day: Int {
-      name_key(name) == name_key(course_name)
-        or @conditions.entry(name, day) == (old @conditions).entry(name, day)
     }
   }
 

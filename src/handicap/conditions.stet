@@ -28,30 +28,38 @@ pub fn Conditions.add(edit self, course: Course, date: Date, adjustment: Adjustm
     fails AlreadyEntered {
   claim fails == ((old self).entry(course.name, date.day_number()) is not none)
   claim if fails { identical(self, old self) }
-  claim if succeeds {
-    every name: Text {
-      every day: Day {
-        @entry(name, day)
-          == if name == course.name and day == date.day_number() {
-            adjustment
-          } else {
-            (old self).entry(name, day)
-          }
-      }
-    }
-  }
+  claim if succeeds { @has_gained(old self, course, date.day_number(), adjustment) }
 
-  if @entry(course.name, date.day_number()) is not none { fail AlreadyEntered {} }
-  @by_course.edit_value(
-    all => all.get_or_insert(course.name, Map())[date.day_number()] = adjustment
-  )
+  day = date.day_number()
+  if @by_course.get(course.name) is some(days) and days.has(day) { fail AlreadyEntered {} }
+  @by_course.edit_value(all => all.get_or_insert(course.name, Map())[day] = adjustment)
 }
 
-pub fn Conditions.entry(self, course_name: Str, day: Day) -> Adjustment? {
+// Says that this course and day have the adjustment, and that every other entry is as it was.
+pub spec fn Conditions.has_gained(
+  self,
+  before: Conditions,
+  course: Course,
+  day: Day,
+  adjustment: Adjustment,
+) -> Bool {
+  every name: Text {
+    every other: Day {
+      @entry(name, other)
+        == if name == course.name and other == day { adjustment } else { before.entry(name, other) }
+    }
+  }
+}
+
+// Returns what was entered for that course and day, if anything.
+pub spec fn Conditions.entry(self, course_name: Text, day: Day) -> Adjustment? {
   days = try @by_course.get(course_name)
   days.get(day)
 }
 
 pub fn Conditions.on(self, course: Course, day: Day) -> Adjustment {
-  @entry(course.name, day) else 0
+  claim result == (@entry(course.name, day) else 0)
+
+  days = @by_course.get(course.name) else return 0
+  days.get(day) else 0
 }

@@ -5,7 +5,8 @@ import time { Date }
 import ./average
 import ./card { Card, Round, Worth, exact_worth }
 import ./committee { Override, Overrides }
-import ./conditions { Conditions }
+import ./conditions { Adjustment, Conditions }
+import ./course { Course }
 import ./formula { Formula }
 import ./limits
 import ./record { Record, Result, exact_result, exact_value }

@@ -1,11 +1,17 @@
-// Why nothing that's dated later can change the handicaps that a competition was played off.
+// Why nothing that's dated later can change a handicap that has been held.
 part of history
 
-// Says that the two differ only in cards dated `day` or later, and overrides that start after it.
+// Says that the two differ only in cards and conditions dated `day` or later, and overrides that
+// start after it.
 pub spec fn agree_before(a: Career, b: Career, day: Int) -> Bool {
   a.formula == b.formula
     and a.cards.filter(card => card.day() < day) == b.cards.filter(card => card.day() < day)
     and started_by(a.overrides, day) == started_by(b.overrides, day)
+    and every name: Text {
+      every earlier: Int {
+        earlier >= day or a.conditions.entry(name, earlier) == b.conditions.entry(name, earlier)
+      }
+    }
 }
 
 spec fn started_by(overrides: [Override], day: Int) -> [Override] {
@@ -20,6 +26,28 @@ pub proof fn later_changes_no_handicap(a: Career, b: Career, last: Int) {
   }
 
   mornings_agree(a, b, last, last)
+}
+
+// An entry never changes a handicap that was held on or before its date.
+pub proof fn an_entry_changes_no_past_handicap(
+  before: History,
+  after: History,
+  course: Course,
+  day: Day,
+  adjustment: Adjustment,
+) {
+  require after.cards == before.cards,
+    after.overrides == before.overrides,
+    after.formula == before.formula
+  require after.conditions.has_gained(before.conditions, course, day, adjustment)
+
+  claim every morning: Day {
+    if morning <= min(day, min(before.today, after.today)) {
+      after.timeline.held_on(morning) == before.timeline.held_on(morning)
+    }
+  }
+
+  later_changes_no_handicap(before.career(), after.career(), day)
 }
 
 proof fn mornings_agree(a: Career, b: Career, last: Int, today: Int) {
@@ -52,6 +80,9 @@ proof fn next_morning_agrees(a: Career, b: Career, day: Int) {
   require a.held_on(day) == b.held_on(day), a.ledger_on(day) == b.ledger_on(day)
   require a.set_on(day) == b.set_on(day), a.set_on(day + 1) == b.set_on(day + 1)
   require a.low_on(day) == b.low_on(day)
+  require every name: Text {
+    a.conditions.entry(name, day) == b.conditions.entry(name, day)
+  }
 
   claim a.held_on(day + 1) == b.held_on(day + 1) and a.ledger_on(day + 1) == b.ledger_on(day + 1)
 }

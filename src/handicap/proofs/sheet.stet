@@ -160,7 +160,8 @@ proof fn winners_come_first(lines: [Line], format: Format) {
 }
 
 // No card or override that's dated after a competition changes an entrant's rounds, outcome or
-// division, which are all that places depend on. It can only change their new handicap.
+// division, which are all that places depend on. Nor do the conditions on its last day or later.
+// They can only change the new handicap.
 pub proof fn later_changes_no_score(
   entrant: Entrant,
   new_handicap: Tenths?,
