@@ -49,6 +49,7 @@ An optional column, `competition`, enters a card in one.
 - `overrides` each have a `player`, a `handicap` and a first day, `from`. They may have a last day,
   `until`, a `reason`, and `resets_low` (step 7), which is false by default.
 - `competitions`, which may be left out, are described [below](#competitions).
+- `conditions`, which may be left out, allow for [the day's conditions](#the-days-conditions).
 - `formula` has any of the settings below. Their defaults follow the World Handicap System, apart
   from `low_after`.
 
@@ -61,7 +62,8 @@ and -1.25 becomes -1.2. The defaults are in parentheses.
    (113), add the rating less par, and round to whole strokes. They're dealt out by stroke index.
 2. **Adjusted score.** No hole counts for more than its par, its strokes and `hole_cap` (2).
 3. **Differential.** This is (adjusted score - rating) × `standard_slope` ÷ slope, rounded. For some of
-   a course's holes, the rating is their par plus their even share of the rating less par.
+   a course's holes, the rating is their par plus their even share of the rating less par. The
+   day's adjustment × holes played ÷ 18 is added to the rating before anything is rounded.
 4. **Results.** A round of 18 holes is a result. Shorter ones wait until they add up to 18 holes or
    more, and then their total differential × 18 ÷ holes, rounded, is one result.
 5. **Cuts.** A result that beats the morning's handicap by a `margin` in `cuts` takes that entry's
@@ -91,6 +93,27 @@ These are the usual `picks`. Fewer than 3 results give no handicap.
 
 A club writes its own as a list in rising order, such as `[{"results": 3, "best": 1, "adjustment":
 -2.0}, {"results": 7, "best": 2}]`. Each applies from its number of `results` until the next.
+
+## The day's conditions
+If a course played harder or easier than usual, the club can say so:
+
+    "conditions": [{"date": "2026-05-09", "course": "Flat", "adjustment": 2}]
+
+The `adjustment` is the whole strokes, from -1 to 3, by which 18 holes played harder. Every card with
+that date and course gets it in step 3, so joined results, cuts and averages all follow from it. Each
+of a set of joined rounds has its own, or none. It doesn't alter that day's playing handicaps, hole
+caps or adjusted scores, or the strokes and scores of that day's competition rounds. "To keep it"
+allows for an entry for the report's own day, but can't foresee one that's made later.
+
+If a round in a table of `show` or `history` has an adjustment, that table has a column for it:
+
+    Round  Date        Course  Holes  Held  Adjusted  Conditions  Differential
+        1  2026-05-09  Flat       18  none        85          +2          11.0
+        2  2026-05-10  Flat       18  none        85                      13.0
+
+Entries can be in any order, and for days when nobody played. An adjustment of 0 counts and prints as
+none. The club is refused for an unknown course, any other adjustment, a missing or unknown field, or
+two entries for one course on one date, even if they agree.
 
 ## Competitions
 `results` prints a competition's sheet. It counts every card that's been entered, including today's,
@@ -143,7 +166,8 @@ is ignored.
 It's in src/handicap, and uses no files or clock. Start from `Club`, which `reading` can fill from
 text. Or make one by `Club.new` or `Club.of_members`, and fill it by `add_course`, `add_card` and
 `add_override`. A competition is added by `add_competition`, and its cards by `enter_card` in place
-of `add_card`.
+of `add_card`. `add_conditions` takes a course's name, a date and an adjustment, before or after that
+day's cards.
 
     import time { Date }
     import /src/handicap/reading
@@ -164,7 +188,8 @@ of `add_card`.
 
 ## What's proved, and what's tested
 [rules.stet](src/handicap/rules.stet) states the seven steps above, a day at a time, apart from the
-code. These are proved for every replay that returns, whatever the formula, cards and overrides:
+code. These are proved for every replay that returns, whatever the formula, cards, overrides and
+conditions:
 - **Every morning's handicap is exactly the one that those steps give.** So each playing handicap,
   differential, joined result, average and soft cap is rounded once, by the one rule.
 - On a day with no override, a handicap is at most `hard_cap` above each one that was held on the
@@ -173,6 +198,9 @@ code. These are proved for every replay that returns, whatever the formula, card
 - On a day with an override, the handicap is the committee's. Its first day has a revision that says so.
 - Every card dated before the morning asked for is scored once, by the handicap held on the morning
   that it was played. One day's cards count in the order given.
+- **Every card from an entry's course and day gets its adjustment, once, and no other card does.** A
+  club accepts an entry just when it has that course, and no entry for it on that date.
+- **An entry never changes a handicap that was held on or before its date.**
 - A hole counts as the lower of the strokes taken and its cap, or as its cap if it was picked up. The
   cap is its par, its strokes and `hole_cap`, and at least 1.
 - Every round is in just one result, or is waiting for one. The recent results are the latest.
@@ -182,7 +210,8 @@ code. These are proved for every replay that returns, whatever the formula, card
 - **A target is true of a real card.** If a player's only card that day has all of the course's holes,
   then the next morning's replay raises their handicap just when its adjusted score is above the
   target. With "any score" it never rises, and with "no score is low enough" it always does. A target
-  says nothing about a day with two rounds, or a card with holes left out.
+  says nothing about a day with two rounds, or a card with holes left out, and it supposes that the
+  conditions stay as they were entered when it was given.
 - A `Club` replays just the cards and overrides that it accepted under that player's name. One that
   was given its members has just those players, and accepts nothing for anyone else.
 
@@ -195,7 +224,7 @@ proved for every sheet that `Club.results` returns:
   can't depend on whose card came first. The countback step is the one against the next place down.
   Those who aren't placed come last.
 - **No card or override that's dated after a competition changes anyone's scores or division,** which
-  are all that places depend on.
+  are all that places depend on. Nor do the conditions on its last day or later.
 - **An entered card joins the player's cards just as any other does,** and fills their first free round
   on its date. One that's refused changes nothing.
 
