@@ -187,33 +187,35 @@ day's cards.
     }
 
 ## What's proved, and what's tested
-[rules.stet](src/handicap/rules.stet) states the seven steps above, a day at a time, apart from the
-code. These are proved for every replay that returns, whatever the formula, cards, overrides and
-conditions:
+The proofs start at a `Club` and stop at the figures that it works out. Reading the files and printing
+the reports are only tested. So is the matching of differently spelled names, which every rule about a
+player, course or competition relies on.
+
+[rules.stet](src/handicap/rules.stet) states the seven steps above, separately from the code. These are
+proved of every history that the library returns, whatever the formula, cards, overrides and conditions:
 - **Every morning's handicap is exactly the one that those steps give.** So each playing handicap,
   differential, joined result, average and soft cap is rounded once, by the one rule.
 - On a day with no override, a handicap is at most `hard_cap` above each one that was held on the
   `low_days` mornings before, leaving out those with fewer than `low_after` results or before a reset.
-- A history's recent low, and the low that each revision names, are the ones that step 7 gives.
-- On a day with an override, the handicap is the committee's. Its first day has a revision that says so.
+- The recent low, both today's and the one behind each revised handicap, is the one that step 7 gives.
+- On a day with an override, the handicap is the committee's, and the history says so on its first day.
 - Every card dated before the morning asked for is scored once, by the handicap held on the morning
   that it was played. One day's cards count in the order given.
-- **Every card from an entry's course and day gets its adjustment, once, and no other card does.** A
-  club accepts an entry just when it has that course, and no entry for it on that date.
-- **An entry never changes a handicap that was held on or before its date.**
+- **An entry in `conditions` adjusts every card from its course and day, once, and no other card.** It's
+  accepted if, and only if, the club has that course and no entry for it on that date yet.
+- **An entry in `conditions` never changes a handicap that was held on or before its date.**
 - A hole counts as the lower of the strokes taken and its cap, or as its cap if it was picked up. The
   cap is its par, its strokes and `hole_cap`, and at least 1.
 - Every round is in just one result, or is waiting for one. The recent results are the latest.
-- A new result brings a revision next morning, unless that day has an override or there are too few
-  results. It's the braked average of the best recent results, and it lists just those as counting.
-  A brake never raises a handicap.
-- **A target is true of a real card.** If a player's only card that day has all of the course's holes,
-  then the next morning's replay raises their handicap just when its adjusted score is above the
-  target. With "any score" it never rises, and with "no score is low enough" it always does. A target
-  says nothing about a day with two rounds, or a card with holes left out, and it supposes that the
-  conditions stay as they were entered when it was given.
-- A `Club` replays just the cards and overrides that it accepted under that player's name. One that
-  was given its members has just those players, and accepts nothing for anyone else.
+- After a new result, the handicap is revised the next morning, unless that morning has an override or
+  there are too few results. It becomes the braked average of the best recent results, and just those
+  are named as counting. A brake never raises a handicap.
+- **"To keep it" is right.** The next morning's handicap rises if the adjusted score is above it, and
+  not otherwise. With "any score" it never rises, and with "no score is low enough" it always does.
+  This is for a player's only round that day, with all of the course's holes played. It also supposes
+  that the overrides, the conditions and the player's earlier cards stay as they were.
+- A player's history comes from just the cards and overrides that were accepted under their name. A
+  club with `members` has just those players, and accepts nothing for anyone else.
 
 [competition_rules.stet](src/handicap/competition_rules.stet) does the same for competitions. These are
 proved for every sheet that `Club.results` returns:
@@ -224,23 +226,25 @@ proved for every sheet that `Club.results` returns:
   can't depend on whose card came first. The countback step is the one against the next place down.
   Those who aren't placed come last.
 - **No card or override that's dated after a competition changes anyone's scores or division,** which
-  are all that places depend on. Nor do the conditions on its last day or later.
+  are all that places depend on. Nor do the conditions on its last day or later, though its last day's
+  can change the new handicap.
 - **An entered card joins the player's cards just as any other does,** and fills their first free round
   on its date. One that's refused changes nothing.
 
-These are only tested:
+These are also only tested:
 - That the two files of rules say what this page does. The code is also compared with worked examples,
   and with separate plain models on made-up seasons and competitions.
 - The defaults, including every row of the usual picks.
 - Which brake and which cuts a revision names, and which of two equal results is shown as counting.
-- That a club accepts good cards, overrides and members, that it refuses a blank or repeated member,
-  and which spellings are the same name.
+- That a club accepts good cards, overrides and members, and refuses a blank or repeated member.
+- That a club without `members` keeps the formula that it was given, and that `list` has every player.
 - Which competitions and entries a club accepts or refuses, and that players who are level or aren't
   placed are in name order.
-- Reading the files, including that no row is lost, printing the reports and the command itself. The
-  proofs start at a `Club` and stop at a `History`, a `Target` or a `Sheet`.
+- That no row of the scores file is lost, and the command's options and exit codes.
 
 Numbers are checked against their ranges as they're read. Overflow and indexes are checked at run
-time, and it isn't proved that a replay always returns. A million cards take about 2 seconds and
-500 MB with the usual formula. A `hole_cap` or `recent` in the hundreds makes that several times slower.
-If all million are entered in one competition, its sheet takes 3 to 6 seconds and up to 1.4 GB.
+time, and it isn't proved that the library always gives an answer.
+
+A million cards take 2 to 3 seconds and 500 MB with the usual formula. A `hole_cap` or `recent` in the
+hundreds makes that several times slower. If all million are entered in one competition, its sheet
+takes 3 to 6 seconds and up to 1.4 GB.
