@@ -47,3 +47,61 @@ cards of 92 on May 1, 2 and 3, and holds 18.0.
 - A million cards: `list` took 3 s, also with 500,000 conditions, 8 s with 250,000 players, and 12 s
   with 100,000 overrides. It took 13 s with a `recent` of 200, and 36 s when all of each player's 1,000
   rounds were recent. `results` took 5 s, and 1 s for 200,000 players who all tied.
+
+## 2027-01-09, a second review, at c74c518
+This one looked where the review above didn't, and uses the same courses, year and formula. It found no
+wrong figure, and one bug of speed. The code hasn't changed, so the bug above is still open.
+
+### Bugs
+1. **`list` takes minutes for a very large club that turns the hole cap off.** The way to do that is
+   `"formula": {"hole_cap": 999}`. Each player has 25 weekly cards on Flat from January 1, each within
+   4 strokes of their own usual score, which is from 80 to 100. The report is for a morning after the last.
+   - Right: seconds. README.md says that a million cards take 2 to 3, and that a `hole_cap` in the
+     hundreds makes that "several times slower". No hole here reaches even the usual cap, and the
+     output is the same with either setting.
+   - Seen: 50 to 80 times slower. A club of ordinary size only waits some seconds.
+
+     | Players | Cards | `hole_cap` 2 | `hole_cap` 999 |
+     |-|-|-|-|
+     | 1,000 | 25,000 | 0.1 s | 7 to 9 s |
+     | 10,000 | 250,000 | 1.1 s | 60 s |
+     | 40,000 | 1,000,000 | 3.7 s | 226 s |
+
+### For the owner to decide
+Nothing that's written rules these out, but they could hurt a player. Unless it says otherwise, Ann has
+cards of 92 on May 1, 2 and 3, and holds 18.0. Cup is a medal on Flat on May 9.
+- **A late card can change who won.** Ann's 88 wins Cup on -1, ahead of Bo, who holds 10.0 and scores
+  82. Then her ordinary 85 from May 4 is handed in. The sheet now has Bo first and Ann on +5, with
+  nothing to say that it changed. Should a club be able to close a competition?
+- **A course that's rated again rewrites the past.** Change Flat's rating to 70.0, and her old cards
+  give 20.0. Old sheets are scored again too. README.md doesn't say to add it under a new name.
+- **In a Stableford, `-` avoids a cut that `x` earns.** Ann takes 5 on the first 6 holes and 4 on the
+  next 11, and has 45 points either way. With `x` on the last her new handicap is 7.0. With `-` the
+  card waits as a partial round, and she keeps 18.0.
+- **A row that's pasted twice on a 36-hole day becomes the second round.** Ann and Bo both hold 10.0.
+  Her one 80, repeated, wins on -4 from his 80 and 82, with no warning.
+- **A heading that's nearly `competition` drops every entry.** With `Competitions`, or a no-break space
+  after the word, `results` exits 0 with "No cards have been entered", just as if there were none.
+- **A card that's all `-` refuses the whole file,** such as one for an entrant who never started. The
+  message is clear, but neither README.md nor NOTES.md gives this rule.
+- **Some more spellings match, or don't, against what a club might expect.** Without `members`, `Weiß`
+  and `Weiss` are one player, so his 85 on May 4 takes her from 18.0 to 12.0. With `members`, the club
+  can't have both. `Νίκος` and `ΝΙΚΟΣ` are two players, since Greek capitals drop the accent, and so are
+  `O'Neil` and `O‘Neil` or `OʼNeil`, and `Smith-Jones` with a plain and a no-break hyphen.
+- **Name order puts accented letters last,** so Émile comes after Zoe.
+
+### What was tried, and was right
+- The words in `history` and `show`, which README.md lists as only tested. On 1,000 made-up players,
+  about 10,000 revisions named the right rounds, average, brake, low and cuts (287 of them), and the
+  two commands agreed. "Not counted yet" had the right number. Shuffling the days in the file and
+  mixing in another player's cards changed nothing.
+- The club's JSON with the wrong kind of value in about 20 places, a handicap of 12.35, `"+2.0"`, 1e300
+  or NaN, the largest counts, and a million nested lists. Each was refused or read rightly.
+- A byte-order mark before a `competition` column, a blank line above the header, stray quotes, Unicode
+  line separators in a note, and accents typed as two characters. Escape codes in a name or a reason
+  aren't passed to the terminal.
+- Players called `help` and `-Ann`, an argument that isn't UTF-8, `--on` before the command, a file
+  reached through a link, a loop of links, a folder, the program's own output as its scores, and a
+  closed standard output.
+- README.md's library example builds and runs. In the library, a refused entry leaves no new player
+  behind, and a refused file leaves the caller's copy of the club as it was.
