@@ -832,3 +832,37 @@ test "the target that's printed for a day with an entry is true of a real card" 
     expect listed("2026-05-10")[0].starts_with("Ann {held} ")
   })
 }
+
+fn write_rated_club(name: Str, rating: Str, holes: Size) {
+  flat = if name == "Flat" { "" } else { course_json("Flat", "72.0", 113, 4, 18) + "," }
+  write_file("club", "\{\"courses\":[{flat}{course_json(name, rating, 113, 4, holes)}]}")
+}
+
+test "a rating that's more than a stroke a hole from par refuses the club" with scenarios {
+  with_tool(() => {
+    (name, holes, ratings) =
+      each(("Nine", 9, ["72.0", "45.1", "26.9"]), ("Flat", 18, ["36.0", "53.9", "90.1"]))
+    rating = ratings[each(0..3)]
+    write_rated_club(name, rating, holes)
+    write_scores(three_rounds("Ann"))
+    expect run_command("list club scores --on 2026-07-01") == failed(
+      1,
+      "club: \"{name}\" has a rating of {rating} and a par of {4 * holes}, which are more than a "
+        + "stroke a hole apart: a rating is for just the holes listed",
+    )
+  })
+}
+
+test "a rating can be just a stroke a hole from par" with scenarios {
+  with_tool(() => {
+    (name, holes, rating, held) = each(
+      ("Nine", 9, "27.0", "18.0"),
+      ("Nine", 9, "45.0", "18.0"),
+      ("Flat", 18, "54.0", "36.0"),
+      ("Flat", 18, "90.0", "0.0"),
+    )
+    write_rated_club(name, rating, holes)
+    write_scores(three_rounds("Ann"))
+    expect listed("2026-07-01")[0].starts_with("Ann {held} ")
+  })
+}
