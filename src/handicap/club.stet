@@ -8,6 +8,7 @@ import ./conditions { Adjustment, Conditions }
 import ./course { Course }
 import ./formula { Formula }
 import ./history { History, career_of, replay, replay_to }
+import ./rules
 import ./sheet { Entrant, Sheet }
 
 pub data Player { name: Text, cards: List<Card> = [], overrides: Overrides = Overrides.new() }
@@ -31,6 +32,7 @@ pub type Club {
 }
   // No two courses have the same name, which is what `conditions` knows them by.
   claim every key, course in @courses { key == name_key(course.name) }
+  claim every _, course in @courses { rules.has_possible_rating(course) }
   // A club that was given its members never gains a player, loses one or respells one.
   claim every method {
     @is_members_only == old @is_members_only
@@ -117,6 +119,10 @@ pub fn Club.add_course(edit self, take course: Course) fails Problem {
   claim if fails { identical(self, old self) }
   claim @formula == old @formula and identical(@players, old @players)
   claim identical(@events, old @events) and identical(@conditions, old @conditions)
+  claim succeeds
+    == (name_key((old course).name) != ""
+      and not (old @courses).has(name_key((old course).name))
+      and rules.has_possible_rating(old course))
   claim if succeeds {
     added = old course
     not (old @courses).has(name_key(added.name)) and every other: Text {
@@ -128,6 +134,16 @@ pub fn Club.add_course(edit self, take course: Course) fails Problem {
   key = key_of(course.name)
   if @courses.has(key) { fail :repeated_course(course.name) }
   @courses[key] = Frozen.of(course)
+}
+
+// Whatever ratings a club was given, on an ordinary day a bogey at every hole is never better than
+// scratch, and a birdie at every hole is never worse.
+pub proof fn bogeys_never_beat_scratch(club: Club) {
+  claim every _, course in club.courses {
+    holes = course.pars.size
+    rules.differential(course, holes, holes, 0, club.formula) >= 0
+      and rules.differential(course, holes, -holes, 0, club.formula) <= 0
+  }
 }
 
 // Says how much harder than usual a course played on one day. Add the course first. That day's

@@ -12,6 +12,11 @@ import ./timeline { before_the_calendar }
 
 spec fn rating_less_par(course: Course) -> Int { course.rating.units - 10 * course.pars.sum() }
 
+// Says that the rating is within a stroke of par for each hole that's listed.
+pub spec fn has_possible_rating(course: Course) -> Bool {
+  -10 * course.pars.size <= rating_less_par(course) <= 10 * course.pars.size
+}
+
 // Step 1. This is handicap × holes ÷ 18 × slope ÷ standard slope + rating - par, in whole strokes.
 pub spec fn playing_handicap(course: Course, handicap: Int, standard_slope: Int) -> Int {
   require standard_slope > 0
