@@ -27,6 +27,7 @@
 12. Every card from a course and day that have an entry in `conditions` gets its adjustment, once, and
     no other card does.
 13. An entry in `conditions` never changes a handicap that I held on or before its date.
+14. No course of a club has a rating that's more than one stroke a hole from its par.
 
 ## Other rules
 - A handicap is revised only on the morning after a new result, and when an override starts or ends.
@@ -69,7 +70,8 @@
   extra columns in the CSV are ignored.
 - A line break is an LF or a CR. A line ends with LF or CR LF, so any other CR refuses the file.
 - Numbers have wide ranges: strokes and slopes are 1 to 999, pars 1 to 9, ratings 1 to 200, and
-  handicaps that the club gives are -200 to 200.
+  handicaps that the club gives are -200 to 200. These are checked first, so a rating of 720 is
+  refused as out of range, with the course's position in the list and not its name.
 - An empty list of `competitions` or `divisions` is the same as none, and so is a `limit` of null. A
   competition may name one course twice.
 - A `competition` cell of only white space is blank. Two columns of that name refuse the file, unless

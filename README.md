@@ -43,6 +43,9 @@ An optional column, `competition`, enters a card in one.
 
 **The club** is JSON, as in [example/club.json](example/club.json):
 - `courses` each have a `name`, `rating`, `slope`, `pars` and `stroke_indexes`, for 1 to 18 holes.
+  **A rating is for just the holes listed,** so it's about 36 for nine. The club is refused if a
+  course's rating differs from its total par by more than one stroke for each hole, even if nobody
+  has played it.
 - `members`, which may be left out, is a list of names. Each is in `list`, spelled that way, even with
   no cards. A card or an override for anyone else is refused, so an empty list admits nobody. A blank
   member is refused, and so are two that match. Without `members`, any new name is a new player.
@@ -216,6 +219,9 @@ proved of every history that the library returns, whatever the formula, cards, o
   that the overrides, the conditions and the player's earlier cards stay as they were.
 - A player's history comes from just the cards and overrides that were accepted under their name. A
   club with `members` has just those players, and accepts nothing for anyone else.
+- A club accepts a course if, and only if, its name is new and not blank, and its rating is within a
+  stroke a hole of its par. So on an ordinary day, an adjusted score of one over par for every hole is
+  never better than scratch, and one under is never worse.
 
 [competition_rules.stet](src/handicap/competition_rules.stet) does the same for competitions. These are
 proved for every sheet that `Club.results` returns:

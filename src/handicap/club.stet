@@ -10,6 +10,7 @@ import ./formula { Formula }
 import ./history { History, career_of, replay, replay_to }
 import ./rules
 import ./sheet { Entrant, Sheet }
+import ./tenths { Tenths }
 
 pub data Player { name: Text, cards: List<Card> = [], overrides: Overrides = Overrides.new() }
 
@@ -44,6 +45,7 @@ pub type Club {
 pub type Problem =
   | blank_name
   | repeated_course(Text)
+  | impossible_rating(course: Text, rating: Tenths, par: Int)
   | repeated_member(Text)
   | not_a_member(Text)
   | unknown_course(Text)
@@ -64,6 +66,9 @@ pub Problem is Shown {
     match self {
       :blank_name => "a name can't be blank"
       :repeated_course(name) => "two courses are called \"{name}\""
+      :impossible_rating(name, rating, par) =>
+        "\"{name}\" has a rating of {rating} and a par of {par}, which are more than a stroke a "
+          + "hole apart: a rating is for just the holes listed"
       :repeated_member(name) => "two members are called \"{name}\""
       :not_a_member(name) => "there's no member called \"{name}\""
       :unknown_course(name) => "there's no course called \"{name}\""
@@ -133,6 +138,10 @@ pub fn Club.add_course(edit self, take course: Course) fails Problem {
 
   key = key_of(course.name)
   if @courses.has(key) { fail :repeated_course(course.name) }
+  if (course.rating - Tenths(course.par())).abs() > Tenths(course.holes()) {
+    fail :impossible_rating(course.name, course.rating, course.par())
+  }
+
   @courses[key] = Frozen.of(course)
 }
 

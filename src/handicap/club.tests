@@ -24,6 +24,17 @@ test "each player has their own history" {
   expect club.history("Di", date(3)) fails :unknown_player("Di")
 }
 
+test "a course whose rating is far from its par is refused, and changes nothing" {
+  var club = sample_club()
+  expect club.add_course(Course {
+    ..meadow(),
+    name: "Nine",
+    rating: 66.2,
+  }) fails :impossible_rating("Nine", _, 34)
+
+  expect club == sample_club()
+}
+
 test "names match whatever their case or the space around them" {
   var club = sample_club()
   club.add_card(" Zoë ", date(0), "flat", flat_card(0, 10).scores)

@@ -218,13 +218,19 @@ test "a setting is accepted to the ends of its range, and no further" {
 
 test "a course's numbers are accepted to the ends of their ranges, and no further" {
   (usual, accepted, refused) = each(
-    ("8.5", ["1", "200"], ["0.9", "200.1"]),
-    ("[3,3,3]", ["[1,3,3]", "[9,3,3]"], ["[0,3,3]", "[10,3,3]"]),
+    ("[3,3,3]", ["[1,3,3]", "[9,1,1]"], ["[0,3,3]", "[10,3,3]"]),
     ("[2,1,3]", ["[1,2,3]", "[18,2,3]"], ["[0,2,3]", "[19,2,3]"]),
   )
   end = each(0, 1)
   expect course_error(usual, accepted[end]) == "accepted"
   expect course_error(usual, refused[end]).contains("must be 1 to ")
+}
+
+test "a rating has to be in its range, and then near par" {
+  lowest = `{"name":"Putt","rating":1,"slope":90,"pars":[1],"stroke_indexes":[1]}`
+  expect club_error(club_json(course: lowest)) == "accepted"
+  expect course_error("8.5", "200").starts_with(`"Pitch" has a rating of 200.0 and a par of 9,`)
+  expect course_error("8.5", each("0.9", "200.1")) == `"courses[0].rating": must be 1 to 200`
 }
 
 test "overlapping overrides are refused" {
