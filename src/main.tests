@@ -866,3 +866,22 @@ test "a rating can be just a stroke a hole from par" with scenarios {
     expect listed("2026-07-01")[0].starts_with("Ann {held} ")
   })
 }
+
+test "an x in a Stableford is placed and earns its cut, and a - is no return" with scenarios {
+  with_tool(() => {
+    write_cup_club(cup_json("stableford"), [("Bo", "10.0")])
+    last_hole = each("x", "-")
+    card = "Flat,{"5 ".repeat(6)}{"4 ".repeat(11)}{last_hole},Cup"
+    write_entries(
+      three_rounds("Ann").map(row => "{row},")
+        + [cup_row("Bo", 82), "2026-05-09,Ann,{card}", "2026-05-09,Di,{card}"]
+    )
+    placed: List<Text> = if last_hole == "x" {
+      ["1 Ann 18.0 17 none 45 45 7.0", "2 Bo 10.0 10 82 36 36 10.0"]
+    } else {
+      ["1 Bo 10.0 10 82 36 36 10.0", "no return Ann 18.0 17 none none none 18.0"]
+    }
+
+    expect cup_lines() == placed + ["no handicap Di none none none none none none"]
+  })
+}
