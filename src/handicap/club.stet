@@ -419,7 +419,23 @@ pub fn Club.results(self, competition: Str) -> Sheet fails Problem {
     fails
   }
 
+  // Whatever the format, nobody is placed on a card with a hole that they didn't play.
+  claim if succeeds and @events.get(name_key(competition)) is some(event) {
+    every line in result.lines {
+      line.place is none or any slot in event.cards.keys() {
+        @players.get(slot.0)?.name == line.entrant.name
+          and event.has_played_every_hole(slot.0, result.rounds_so_far)
+      }
+    }
+  }
+
   @sheet_of(@event(competition))
+}
+
+spec fn Event.has_played_every_hole(self, key: Text, rounds: Size) -> Bool {
+  every round in 0..rounds {
+    @cards.get((key, round)) is some(card) and not card.scores.has(:not_played)
+  }
 }
 
 fn Club.sheet_of(self, event: Event) -> Sheet {

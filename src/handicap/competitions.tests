@@ -154,7 +154,7 @@ fn model_round(card: Card, held: Int?, meeting: Meeting) -> ModelRound {
   for dealt in 0..strokes { to_match[hardest_first[dealt % size]] += 1 }
   for returned in 0..-strokes { to_match[hardest_first[size - 1 - returned % size]] -= 1 }
   for hole, count in taken {
-    if competition.format == :stableford {
+    if competition.format == :stableford and not card.scores.has(:not_played) {
       holes.push(max(to_match[hole] + 2 - (count else 9999), 0))
     } else if count is some(finished) and gross is not none {
       holes.push(finished - to_match[hole])
