@@ -28,6 +28,7 @@
     no other card does.
 13. An entry in `conditions` never changes a handicap that I held on or before its date.
 14. No course of a club has a rating that's more than one stroke a hole from its par.
+15. Nobody is placed in a competition on a card with a hole that they didn't play.
 
 ## Other rules
 - A handicap is revised only on the morning after a new result, and when an override starts or ends.

@@ -154,11 +154,13 @@ is ignored.
   playing handicap without rounding, apply the allowance, and round once.
 - **Scores.** A hole's net is the strokes taken, less its par and the strokes given there, with no cap.
   A medal adds up the nets, and the lowest wins. A Stableford gives each hole 2 points less its net,
-  never below 0, and 0 for `x` or `-`, and the highest wins. The total is for the rounds so far, which
-  run through the last for which anybody has a card.
+  never below 0, and 0 for `x`, and the highest wins. The total is for the rounds so far, which run
+  through the last for which anybody has a card.
 - **Not placed.** A player who had no handicap for a round that they played is "no handicap".
-  Otherwise one who missed a round so far, or has an `x` or `-` in a medal, is "no return". They come
-  last, in name order.
+  Otherwise one who missed a round so far, has a `-` in either format, or has an `x` in a medal, is
+  "no return", and a round with such a hole scores "none". They come last, in name order. So in a
+  Stableford, **write `x` for a hole that scored nothing.** If a course is shortened for the day, list
+  the holes that are played as a course of its own.
 - **Ties** go to the better last round so far, and then to its last 9, 6, 3 and 1 holes, or all of them
   where the course has fewer. Players who are still level share the place, in name order, and the next
   place skips: 1, 1, 3.
@@ -231,6 +233,7 @@ proved for every sheet that `Club.results` returns:
   A place is one more than the number who beat that player, in the field or in their division, so it
   can't depend on whose card came first. The countback step is the one against the next place down.
   Those who aren't placed come last.
+- **Nobody is placed on a card with a hole that they didn't play.**
 - **No card or override that's dated after a competition changes anyone's scores or division,** which
   are all that places depend on. Nor do the conditions on its last day or later, though its last day's
   can change the new handicap.

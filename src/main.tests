@@ -513,7 +513,7 @@ test "a medal counts every stroke, though the handicap doesn't" with scenarios {
 
 test "a Stableford can be won with an unfinished hole" with scenarios {
   with_tool(() => {
-    (first_hole, gross) = each(("12", "97"), ("x", "none"), ("-", "none"))
+    (first_hole, gross) = each(("12", "97"), ("x", "none"))
     write_cup_club(cup_json("stableford"), four_holders)
     write_entries(four_rows(first_hole))
     expect cup_lines() == [

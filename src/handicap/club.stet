@@ -4,6 +4,7 @@ import unicode
 import ./card { Card, Score }
 import ./committee { Override, Overrides }
 import ./competition { Competition }
+import ./competition_rules { is_placed }
 import ./conditions { Adjustment, Conditions }
 import ./course { Course }
 import ./formula { Formula }
@@ -429,12 +430,36 @@ pub fn Club.results(self, competition: Str) -> Sheet fails Problem {
     }
   }
 
-  @sheet_of(@event(competition))
+  event = @event(competition)
+  sheet = @sheet_of(event)
+  prove every line in sheet.lines {
+    every slot in event.cards.keys() {
+      if line.place is not none and @is_entrant(line.entrant, slot.0, event, sheet.rounds_so_far) {
+        event.has_played_every_hole(slot.0, sheet.rounds_so_far)
+      }
+    }
+  } by {
+    placed_played_every_hole(self, line.entrant, slot.0, event, sheet.rounds_so_far)
+  }
+
+  sheet
 }
 
 spec fn Event.has_played_every_hole(self, key: Text, rounds: Size) -> Bool {
   every round in 0..rounds {
     @cards.get((key, round)) is some(card) and not card.scores.has(:not_played)
+  }
+}
+
+proof fn placed_played_every_hole(
+  club: Club,
+  entrant: Entrant,
+  key: Text,
+  event: Event,
+  rounds: Size,
+) {
+  claim if club.is_entrant(entrant, key, event, rounds) and is_placed(entrant.rounds) {
+    event.has_played_every_hole(key, rounds)
   }
 }
 

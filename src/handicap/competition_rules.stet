@@ -47,7 +47,7 @@ pub spec fn hole_score(card: Card, strokes: Int, format: Format, hole: Int) -> I
 }
 
 pub spec fn hole_scores(card: Card, strokes: Int, format: Format) -> [Int]? {
-  if format is :medal and not is_finished(card) { return none }
+  if card.scores.has(:not_played) or (format is :medal and not is_finished(card)) { return none }
   range_list(0, card.scores.size).map(hole => hole_score(card, strokes, format, hole))
 }
 

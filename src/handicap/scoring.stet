@@ -14,7 +14,7 @@ pub data Played {
   // The strokes that they took, or none if they didn't finish every hole.
   gross: Int?,
   // Each hole's net in a medal, or its points in a Stableford. It's none if they had no handicap,
-  // or didn't finish every hole of a medal.
+  // didn't play every hole, or picked up in a medal.
   holes: List<Int>?,
 }
 
@@ -40,6 +40,8 @@ fn gross_of(card: Card) -> Int? {
 
 fn hole_scores(card: Card, strokes: Int, format: Format) -> List<Int>? {
   claim result == competition_rules.hole_scores(card, strokes, format)
+
+  if card.scores.has(:not_played) { return none }
 
   var holes = List<Int>()
   for hole, score in card.scores {

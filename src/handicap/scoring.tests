@@ -36,12 +36,17 @@ test "the hole cap doesn't apply" {
   expect played.strokes == 19 and played.gross == 97 and played.score() == 6
 }
 
-test "an unfinished hole leaves no gross and no medal score, and earns no points" {
-  card = disaster(each(Score.picked_up, Score.not_played))
+test "a hole that's picked up leaves no gross and no medal score, and earns no points" {
+  card = disaster(:picked_up)
   expect score(card, 20.0, medal(), 113)
     == Played { held: 20.0, strokes: 19, gross: none, holes: none }
   played = score(card, 20.0, stableford(), 113)
   expect played.gross is none and played.score() == 34
+}
+
+test "a hole that isn't played leaves no score in either format" {
+  expect score(disaster(:not_played), 20.0, each(medal(), stableford()), 113)
+    == Played { held: 20.0, strokes: 19, gross: none, holes: none }
 }
 
 test "with no handicap there's only a gross" {
