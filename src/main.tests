@@ -885,3 +885,50 @@ test "an x in a Stableford is placed and earns its cut, and a - is no return" wi
     expect cup_lines() == placed + ["no handicap Di none none none none none none"]
   })
 }
+
+// These are lines 2 to 6 of the file.
+fn rows_with_two_80s() -> List<Text> {
+  three_rounds("Ann") + [may_row(4, "Ann", 80), may_row(4, "Bo", 80)]
+}
+
+test "a row that's pasted twice refuses the file, whatever the command" with scenarios {
+  with_tool(() => {
+    write_cup_club(cup_json("stableford"), [("Bo", "10.0")])
+    rows = rows_with_two_80s()
+    write_scores(rows)
+    expect listed("2026-07-01")[0].starts_with("Ann 5.0 5.0 4 ")
+
+    write_scores(rows + [rows[3]])
+    expect run_command(
+      each(
+        "list club scores",
+        "show club scores Ann",
+        "history club scores Ann",
+        "results club scores Cup",
+      )
+    ) == failed(1, "scores: the row on line 7 is an exact copy of the one on line 5")
+  })
+}
+
+test "an entry that's pasted twice is refused as a copy, however many rounds" with scenarios {
+  with_tool(() => {
+    write_cup_club(cup_json(dates: each(`"2026-05-09","2026-05-09"`, `"2026-05-09"`)), [])
+    write_entries([cup_row("Ann", 80), cup_row("Bo", 80), cup_row("Ann", 80)])
+    expect run_command("results club scores Cup")
+      == failed(1, "scores: the row on line 4 is an exact copy of the one on line 2")
+  })
+}
+
+test "rows that differ in a tee time or in their holes are two rounds" with scenarios {
+  with_tool(() => {
+    write_flat_club()
+    rows = rows_with_two_80s()
+    times = ["", "", "", "08:00", "08:00", "14:00"]
+    timed = List.filled_by(6, at => "{(rows + [rows[3]])[at]},{times[at]}")
+    write_scores(timed, "date,player,course,scores,time")
+    expect listed("2026-07-01")[0].starts_with("Ann 4.0 4.0 5 ")
+
+    write_scores(rows + ["2026-05-04,Ann,Flat,{"4 ".repeat(10)}5 5 5 5 5 5 5 5", ",,,", ",,,"])
+    expect listed("2026-07-01")[0].starts_with("Ann 4.0 4.0 5 ")
+  })
+}
