@@ -1,3 +1,4 @@
+import random
 import ./formula { Cut, Pick }
 import ./samples
 
@@ -318,6 +319,46 @@ test "empty rows change nothing but the line numbers" (empty_rows: List<(u8, Lis
   // A row with anything in it isn't empty, and nor is a line break.
   last = each("?,,,,", ",,,,note", " ,?", "\",\"", ",,,,\"\n\"")
   expect cards_error("{lines.join("\n")}\n{last}").ends_with(", on line {lines.size + 1}")
+}
+
+// These differ as little as they can, and the last two only in where a cell ends.
+const close_rows: List<[Text; 6]> = [
+  ["2026-05-01", "Ann", "Pitch", "3 3 4", "", ""],
+  ["2026-05-02", "Ann", "Pitch", "3 3 4", "", ""],
+  ["2026-05-01", "ann", "Pitch", "3 3 4", "", ""],
+  ["2026-05-01", "Ann", "Pitch ", "3 3 4", "", ""],
+  ["2026-05-01", "Ann", "Pitch", "3 4 3", "", ""],
+  ["2026-05-01", "Ann", "Pitch", "3 3 4", " ", ""],
+  ["2026-05-01", "Ann", "Pitch", "3 3 4", "", " "],
+  ["2026-05-01", "Ann", "Pitch", "3 3 4", "a,b", "c"],
+  ["2026-05-01", "Ann", "Pitch", "3 3 4", "a", "b,c"],
+]
+
+test "every row counts once, or the first copy refuses the file, however it's saved" (seed: u32) {
+  var rng = random.new(seed), text = "date,player,course,scores,note,note\n"
+  var cards = List<(Int, [Text; 6])>(), expected: Text = "accepted"
+  for line in 2..2 + rng.below(9) {
+    if rng.below(4) == 0 {
+      text.add(",,,,,\n")
+      continue
+    }
+
+    cells = close_rows[rng.below(close_rows.size)]
+    typed = cells.map(cell => if cell.has(',') or rng.below(4) == 0 { "\"{cell}\"" } else { cell })
+    text.add(typed.join(",") + ["\n", "\r\n"][rng.below(2)])
+    if expected == "accepted" and cards.first_where(card => card.1 == cells) is some(first) {
+      expected = "the row on line {line} is an exact copy of the one on line {first.0}"
+    }
+
+    cards.push((line, cells))
+  }
+
+  members_only = club_json(`,"members":["Ann"]`)
+  expect cards_error(text, members_only) == expected
+  if expected == "accepted" {
+    counted = with_cards(read_club(members_only), text).player("Ann").cards
+    expect counted.map(card => "{card.date}") == cards.map(card => card.1[0])
+  }
 }
 
 test "cards with no header are refused" {
