@@ -29,6 +29,7 @@
 13. An entry in `conditions` never changes a handicap that I held on or before its date.
 14. No course of a club has a rating that's more than one stroke a hole from its par.
 15. Nobody is placed in a competition on a card with a hole that they didn't play.
+16. No row of the scores file is counted twice or lost, and an exact copy refuses the file.
 
 ## Other rules
 - A handicap is revised only on the morning after a new result, and when an override starts or ends.
@@ -41,7 +42,9 @@
 - Any card with fewer than 18 holes played is a partial round. No score is made up for the other
   holes, so a card of 17 holes waits for another partial round, however long.
 - One day's cards were played in the order listed. That decides which partial rounds are joined and
-  which result drops out first. Two identical cards are two rounds.
+  which result drops out first.
+- A row is a copy if its cells are the same once they're read, so quotes around a cell and the kind of
+  line ending make no difference. Case, a space or an invisible character does, even in a name.
 - The holes of a player with no handicap are capped as if they held the maximum, and they earn no cut.
 - A hole that was picked up counts as its cap. No cap is below one stroke.
 - A negative playing handicap gives strokes back from the easiest hole.

@@ -41,6 +41,10 @@ break in a cell refuses the file, and so does a bare `"` as a ditto mark, which 
 Below the header, a row whose cells are all empty or white space is skipped, but counts as a line.
 An optional column, `competition`, enters a card in one.
 
+**A row that repeats an earlier one exactly refuses the file,** and the message gives both lines. That
+takes every cell to be the same, extra columns included. Rows that differ in any way are two rounds,
+so a tee time in an extra column lets a true repeat in, and a copy that's been edited isn't caught.
+
 **The club** is JSON, as in [example/club.json](example/club.json):
 - `courses` each have a `name`, `rating`, `slope`, `pars` and `stroke_indexes`, for 1 to 18 holes.
   **A rating is for just the holes listed,** so it's about 36 for nine. The club is refused if a
@@ -172,7 +176,7 @@ It's in src/handicap, and uses no files or clock. Start from `Club`, which `read
 text. Or make one by `Club.new` or `Club.of_members`, and fill it by `add_course`, `add_card` and
 `add_override`. A competition is added by `add_competition`, and its cards by `enter_card` in place
 of `add_card`. `add_conditions` takes a course's name, a date and an adjustment, before or after that
-day's cards.
+day's cards. Only `reading` looks for copies, so a card that's added twice is two rounds.
 
     import time { Date }
     import /src/handicap/reading
@@ -249,7 +253,8 @@ These are also only tested:
 - That a club without `members` keeps the formula that it was given, and that `list` has every player.
 - Which competitions and entries a club accepts or refuses, and that players who are level or aren't
   placed are in name order.
-- That no row of the scores file is lost, and the command's options and exit codes.
+- That no row of the scores file is lost or counted twice, and that an exact copy refuses the file.
+- The command's options and exit codes.
 
 Numbers are checked against their ranges as they're read. Overflow and indexes are checked at run
 time, and it isn't proved that the library always gives an answer.

@@ -562,7 +562,7 @@ test "a sheet covers the rounds so far, each by its own morning's handicap" with
   with_tool(() => {
     dates = `"2026-05-09","2026-05-09","2026-05-10"`
     write_cup_club(cup_json(dates: dates, more: `,"allowance":100`), [("Bo", "10.0")])
-    entered = [("Ann", 82), ("Ann", 90), ("Bo", 77), ("Bo", 79), ("Cy", 80), ("Cy", 80)]
+    entered = [("Ann", 82), ("Ann", 90), ("Bo", 77), ("Bo", 79), ("Cy", 80), ("cy", 80)]
     rows = three_rounds("Ann").map(row => "{row},")
       + entered.map(((name, score)) => cup_row(name, score))
     write_entries(rows)
@@ -694,7 +694,7 @@ test "every card from a course and day gets its adjustment, and no other" with s
     (adjustment, cells) = each((2, "+2          11.0"), (-1, "-1          14.0"))
     write_conditions([may_entry(9, " flat", adjustment)])
     row = may_row(9, "Ann", 85)
-    write_scores([row, row, row.replace("Flat", "Hill"), may_row(10, "Ann", 85)])
+    write_scores([row, may_row(9, "ann", 85), row.replace("Flat", "Hill"), may_row(10, "Ann", 85)])
     expected: List<Text> = [
       "Round  Date        Course  Holes  Held  Adjusted  Conditions  Differential",
       "    1  2026-05-09  Flat       18  none        85          {cells}",

@@ -32,14 +32,14 @@ with open("club.json", "w") as file:
 
 totals, countbacks = collections.Counter(), {}
 with open("scores.csv", "w") as file:
-    file.write("date,player,course,scores,competition\n")
-    for date in DATES:
+    file.write("date,player,course,scores,competition,round\n")
+    for number, date in enumerate(DATES):
         for name in random.sample(list(handicaps), PLAYERS):
             scores = random.choices([3, 4, 4, 4, 5], k=18)
             nets = [score - 4 - (hole < handicaps[name]) for hole, score in enumerate(scores)]
             totals[name] += sum(nets)
             countbacks[name] = [sum(nets[-count:]) for count in (18, 9, 6, 3, 1)]
-            file.write(f"{date},{name},Flat,{' '.join(map(str, scores))},Cup\n")
+            file.write(f"{date},{name},Flat,{' '.join(map(str, scores))},Cup,{number}\n")
 
 began = time.monotonic()
 out = subprocess.check_output([os.environ["PROGRAM"], "results", "club.json", "scores.csv", "Cup"], text=True)

@@ -24,6 +24,15 @@ test "each player has their own history" {
   expect club.history("Di", date(3)) fails :unknown_player("Di")
 }
 
+test "two cards that are just alike are two rounds" {
+  var club = sample_club()
+  for _ in 0..2 {
+    club.add_card("Ann", date(0), "Flat", flat_card(0, 10).scores)
+  }
+
+  expect club.history("Ann", date(1)).rounds.size == 2
+}
+
 test "a course whose rating is far from its par is refused, and changes nothing" {
   var club = sample_club()
   expect club.add_course(Course {

@@ -128,11 +128,19 @@ fn add_cards(edit club: Club, text: Str) {
     optional_column(names, "competition")
   }
 
+  // A row is known by its cells, joined by the line break that none of them can hold.
+  var line_of = Map<Text, Size>()
   while rows.next() {
     cells = rows.reader.row
     if cells.all(cell => unicode.trim(cell).is_empty()) { continue }
     if cells.size != names.size {
       fail on_line(rows.line, "a row has a different number of cells than the header")
+    }
+
+    if line_of.put(cells.join("\n"), rows.line) is some(first) {
+      fail Invalid {
+        message: "the row on line {rows.line} is an exact copy of the one on line {first}",
+      }
     }
 
     date = Date.read(cells[date_at].trim())

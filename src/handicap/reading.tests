@@ -68,13 +68,13 @@ test "every setting of a formula is read" {
   }
 }
 
-test "every row is a card, in the order listed, even if it's a repeat or out of date order" {
+test "every row is a card, in the order listed, even if it's a true repeat or out of date order" {
   rows = """
-    date,player,course,scores
-    2026-05-02,Ann,Pitch,1 X 999
-    2026-05-01,Ann,Pitch,3 3 3
-    2026-05-01,Bo,Pitch,5 5 5
-    2026-05-01,Ann,Pitch,3 3 3
+    date,player,course,scores,time
+    2026-05-02,Ann,Pitch,1 X 999,
+    2026-05-01,Ann,Pitch,3 3 3,08:00
+    2026-05-01,Bo,Pitch,5 5 5,
+    2026-05-01,Ann,Pitch,3 3 3,14:00
     """
   cards = with_cards(read_club(club_json()), rows).player("Ann").cards
   expect cards.map(card => card.date.day) == [2, 1, 1]
@@ -252,13 +252,16 @@ test "a club with members has just those players, and accepts just their cards a
   carded: List<Golfer>,
 ) {
   members = [0, 1, 2].filter(golfer => is_member[golfer]).map(golfer => golfers[golfer].0)
-  var overrides = List<Text>(), rows = "date,player,course,scores\n"
+  var overrides = List<Text>(), rows = "date,player,course,scores,card\n"
   for at, golfer in overridden {
     days = "\"from\":\"{samples.date(at)}\",\"until\":\"{samples.date(at)}\""
     overrides.push("\{\"player\":\"{golfers[golfer].1}\",{days},\"handicap\":9}")
   }
 
-  for golfer in carded { rows.add("2026-05-01,{golfers[golfer].1},Pitch,3 3 3\n") }
+  for at, golfer in carded {
+    rows.add("2026-05-01,{golfers[golfer].1},Pitch,3 3 3,{at}\n")
+  }
+
   text = club_json(",\"members\":{json.encode(members)},\"overrides\":[{overrides.join(",")}]")
 
   if overridden.first_where(golfer => not is_member[golfer]) is some(stranger) {
