@@ -932,3 +932,61 @@ test "rows that differ in a tee time or in their holes are two rounds" with scen
     expect listed("2026-07-01")[0].starts_with("Ann 4.0 4.0 5 ")
   })
 }
+
+fn write_two_spellings(first: Str, second: Str) {
+  write_scores(three_rounds(first) + [may_row(4, second, 85)])
+}
+
+test "a Turkish capital or an invisible character doesn't start a second record" with scenarios {
+  with_tool(() => {
+    (first, second) = each(
+      ("Yılmaz", "YILMAZ"),
+      ("İpek", "ipek"),
+      ("Ann", "Ann\u{200b}"),
+      ("Ann", "A\u{ad}nn"),
+      ("Ann Lee", "Ann \u{200e} Lee"),
+    )
+    write_flat_club()
+    write_two_spellings(first, second)
+    expect listed("2026-07-01") == ["{first} 12.0 12.0 4 Flat 84 or better"]
+  })
+}
+
+test "an accent makes another name" with scenarios {
+  with_tool(() => {
+    write_flat_club()
+    write_two_spellings("Émile", "Emile")
+    expect listed("2026-07-01")
+      == ["Emile none none 1 Flat no handicap yet", "Émile 18.0 18.0 3 Flat 91 or better"]
+  })
+}
+
+test "a member is matched by any kind of i" with scenarios {
+  with_tool(() => {
+    write_flat_club(`,"members":["Yılmaz"]`)
+    write_two_spellings("Yılmaz", "YILMAZ")
+    expect report_for_may_20("show club scores yilmaz").starts_with("Yılmaz holds 12.0 ")
+
+    write_flat_club(`,"members":["Yılmaz","Yilmaz"]`)
+    expect run_command("list club scores") == failed(1, `club: two members are called "Yilmaz"`)
+  })
+}
+
+test "an invisible character is no player, and no part of a course's name" with scenarios {
+  with_tool(() => {
+    write_flat_club()
+    write_scores([may_row(1, "\u{200b}", 92)])
+    expect run_command("list club scores") == failed(1, "scores: a name can't be blank, on line 2")
+
+    write_scores(three_rounds("Ann").map(row => row.replace("Flat", "Flat\u{feff}")))
+    expect listed("2026-07-01") == ["Ann 18.0 18.0 3 Flat 91 or better"]
+  })
+}
+
+test "a competition cell with nothing visible in it is ordinary play" with scenarios {
+  with_tool(() => {
+    write_cup_club(cup_json(), [])
+    write_entries(three_rounds("Ann").map(row => "{row},\u{200b} \u{feff}"))
+    expect listed("2026-07-01") == ["Ann 18.0 18.0 3 Flat 91 or better"]
+  })
+}
