@@ -65,9 +65,10 @@
   wait to be joined.
 - An entry in `conditions` is for one course, so each set of tees needs its own. One of 0 still takes
   up its course and date, so a second is refused.
-- Names of players, courses and competitions match whatever their case or the space around them. Any
-  run of white space inside one matches one space, and ’ matches '. White space is Unicode's, which
-  has the no-break space but not the zero-width one.
+- Any run of white space inside a name matches one space. White space is Unicode's, which has the
+  no-break space. A name with only white space and invisible characters is blank.
+- A dot that's typed as a separate character over an i is ignored, since that's one way to write İ.
+- Name order goes by the letters as they're matched, so ı and İ are listed as i.
 - Without `members`, a player is spelled as in their first override, or else as on their first card
   in the file. A `members` of null is the same as none.
 - One bad card refuses the whole file. So does an unknown setting or field in the club's JSON, while
@@ -78,8 +79,8 @@
   refused as out of range, with the course's position in the list and not its name.
 - An empty list of `competitions` or `divisions` is the same as none, and so is a `limit` of null. A
   competition may name one course twice.
-- A `competition` cell of only white space is blank. Two columns of that name refuse the file, unless
-  the club lists no competitions.
+- A `competition` cell is blank whenever a name would be. Two columns of that name refuse the file,
+  unless the club lists no competitions.
 - A result sheet doesn't depend on today's date, so it also counts a card that's dated in the future.
 - A round for which nobody has a card is still missed once somebody has one for a later round. So take
   a round that was called off out of `dates`, or everyone is "no return".

@@ -60,6 +60,12 @@ so a tee time in an extra column lets a true repeat in, and a copy that's been e
 - `formula` has any of the settings below. Their defaults follow the World Handicap System, apart
   from `low_after`.
 
+**Names** of players, courses and competitions match whatever their case or the space around them,
+and ’ matches '. `I`, `i`, `İ` and `ı` are one letter. These invisible characters count as if
+they weren't there: U+00AD, U+200B to U+200F, U+202A to U+202E, U+2060 to U+2069, and U+FEFF.
+**Other differences, such as an accent or another kind of hyphen, make another name,** and `members`
+is the way to catch them.
+
 ## How a handicap is worked out
 Handicaps are in whole tenths, and are negative for a player who is better than scratch. **There is
 one rounding rule: to the nearest, with a half going to the higher number.** So 12.25 becomes 12.3,

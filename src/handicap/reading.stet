@@ -5,7 +5,7 @@ import system
 import time { Date }
 import unicode
 import ./card { Score, Strokes }
-import ./club { Club }
+import ./club { Club, is_blank_name }
 import ./committee { Override }
 import ./competition { Competition }
 import ./conditions { Adjustment }
@@ -155,7 +155,7 @@ fn add_cards(edit club: Club, text: Str) {
 
     (player, course) = (cells[player_at], cells[course_at].trim())
     {
-      if competition_at is some(at) and not unicode.trim(cells[at]).is_empty() {
+      if competition_at is some(at) and not is_blank_name(cells[at]) {
         club.enter_card(cells[at], player, date, course, scores)
       } else {
         club.add_card(player, date, course, scores)
