@@ -990,3 +990,11 @@ test "a competition cell with nothing visible in it is ordinary play" with scena
     expect listed("2026-07-01") == ["Ann 18.0 18.0 3 Flat 91 or better"]
   })
 }
+
+test "a target is the same with the hole cap off" with scenarios {
+  with_tool(() => {
+    write_flat_club(`,"formula":{"hole_cap":999}`)
+    write_scores(three_rounds("Ann"))
+    expect listed("2026-07-01") == ["Ann 18.0 18.0 3 Flat 91 or better"]
+  })
+}
