@@ -1,8 +1,10 @@
 #!/usr/bin/env python3
-"""Checks that turning the hole cap off doesn't slow the built program down."""
+"""Checks that turning the hole cap off doesn't slow the built program down, whatever the command or the
+players' targets. No hole here reaches the usual cap."""
 import datetime
 import json
 import os
+import random
 import resource
 import subprocess
 
@@ -43,6 +45,19 @@ def compare(title, command, club, rows):
 
 
 FLAT = {"courses": [course("Flat", 18)]}
+
+# These players have few cards, so that their targets are most of the work.
+random.seed(1)
+players = [f"P{player}" for player in range(20_000)]
+three_each = [row(week, player, random.randint(72, 100)) for week in range(3) for player in players]
+too_low = [{"player": player, "from": "2026-06-01", "until": "2026-07-01", "handicap": -100} for player in players]
+assert compare("players with a score to make", ["list"], FLAT, three_each).count("or better") == len(players)
+assert compare("players who will rise", ["list"], {**FLAT, "overrides": too_low}, three_each).count("no score") == len(players)
+
+# show has a target for each course, and on a short one that's any score.
+many_courses = {"courses": FLAT["courses"] + [course(f"C{at}", random.randint(1, 18)) for at in range(1000)]}
+compare("show with many courses", ["show", "P0"], many_courses, three_each)
+compare("history", ["history", "P0"], FLAT, three_each)
 
 steady = [row(week, f"P{player}", 90) for week in range(25) for player in range(1000)]
 listed = compare("steady players", ["list"], FLAT, steady).splitlines()[3:]

@@ -1,27 +1,30 @@
 // What would be unfair to a golfer, however the formula works, tried on made-up seasons.
 import sim
-import ./card { Card, hole_caps }
+import ./card { Card, Score, Strokes, hole_caps }
 import ./committee { Override, Overrides }
 import ./course { Course }
-import ./formula { Formula, Handicap }
-import ./samples { card_of, date, flat_card, override_of }
+import ./formula { Formula, Handicap, HoleCap }
+import ./samples { date, flat_card, override_of }
 import ./seasons { Season, courses, season_days, season_from }
 import ./target
 import ./tenths { Tenths }
 
 // Returns the next morning's handicap, after a card on `day` whose holes are within their caps and
-// add up to `score`.
+// add up to `score`. A hole whose cap is too high to write down is picked up.
 fn after_scoring(season: Season, day: Int, course: Course, score: Int) -> Tenths? {
-  var strokes = List<Int>(), spare = score - course.holes()
+  var scores = List<Score>(), spare = score - course.holes()
   for cap in hole_caps(course, season.on(day).handicap(), season.formula) {
     extra = min(spare, cap - 1)
-    strokes.push(1 + extra)
+    scores.push(
+      if extra == cap - 1 and cap > 999 { :picked_up } else { :strokes(Strokes(1 + extra)) }
+    )
     spare -= extra
   }
 
   expect spare == 0
   earlier = season.cards.filter(card => card.date < date(day))
-  Season { ..season, cards: earlier + [card_of(course, day, strokes)] }.on(day + 1).handicap()
+  played = Card { date: date(day), course: Frozen.of(course), scores }
+  Season { ..season, cards: earlier + [played] }.on(day + 1).handicap()
 }
 
 type TestDay = Int where 0 <= it <= season_days
@@ -32,8 +35,21 @@ test "a real card at the target keeps the handicap, and one stroke more doesn't"
   day: TestDay,
   number: CourseNumber,
 ) {
-  season = season_from(seed)
-  course = courses()[number]
+  check_target(season_from(seed), day, courses()[number])
+}
+
+test "a target is just as exact whatever the hole cap" (
+  seed: u32,
+  day: TestDay,
+  number: CourseNumber,
+  hole_cap: HoleCap,
+) {
+  var season = season_from(seed)
+  season.formula.hole_cap = hole_cap
+  check_target(season, day, courses()[number])
+}
+
+fn check_target(season: Season, day: Int, course: Course) {
   history = season.on(day)
   held = history.handicap() else return
   worst = hole_caps(course, held, season.formula).sum()
