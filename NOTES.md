@@ -17,7 +17,7 @@
 5. My handicap comes from my best recent results, and no round of mine is lost or counted twice.
 6. While an override is in force, I hold exactly the handicap that the committee set.
 7. If my only round that day makes the score that I was told I need, my handicap doesn't rise. One
-   stroke more, and it does.
+   stroke more, and it does. That's so whatever the hole cap.
 8. Every card in the file is counted under the right golfer, or the file is refused.
 9. In a competition, I'm never placed below someone whom I beat, on total or countback, whoever handed
    in their card first.

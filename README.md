@@ -225,10 +225,11 @@ proved of every history that the library returns, whatever the formula, cards, o
 - After a new result, the handicap is revised the next morning, unless that morning has an override or
   there are too few results. It becomes the braked average of the best recent results, and just those
   are named as counting. A brake never raises a handicap.
-- **"To keep it" is right.** The next morning's handicap rises if the adjusted score is above it, and
-  not otherwise. With "any score" it never rises, and with "no score is low enough" it always does.
-  This is for a player's only round that day, with all of the course's holes played. It also supposes
-  that the overrides, the conditions and the player's earlier cards stay as they were.
+- **"To keep it" is right, whatever the hole cap.** The next morning's handicap rises if the adjusted
+  score is above it, and not otherwise. With "any score" it never rises, and with "no score is low
+  enough" it always does. This is for a player's only round that day, with all of the course's holes
+  played. It also supposes that the overrides, the conditions and the player's earlier cards stay as
+  they were.
 - A player's history comes from just the cards and overrides that were accepted under their name. A
   club with `members` has just those players, and accepts nothing for anyone else.
 - A club accepts a course if, and only if, its name is new and not blank, and its rating is within a
@@ -260,11 +261,11 @@ These are also only tested:
 - Which competitions and entries a club accepts or refuses, and that players who are level or aren't
   placed are in name order.
 - That no row of the scores file is lost or counted twice, and that an exact copy refuses the file.
-- The command's options and exit codes.
+- The command's options and exit codes, and that a high `hole_cap` doesn't slow it down.
 
 Numbers are checked against their ranges as they're read. Overflow and indexes are checked at run
 time, and it isn't proved that the library always gives an answer.
 
-A million cards take 2 to 3 seconds and 500 MB with the usual formula. A `hole_cap` or `recent` in the
-hundreds makes that several times slower. If all million are entered in one competition, its sheet
-takes 3 to 6 seconds and up to 1.4 GB.
+A million cards take about 3 seconds and 600 MB, whatever the `hole_cap`. A `recent` in the hundreds
+makes that several times slower. If all million are entered in one competition, its sheet takes 5 to
+12 seconds and up to 1.9 GB.

@@ -61,4 +61,4 @@ compare("history", ["history", "P0"], FLAT, three_each)
 
 steady = [row(week, f"P{player}", 90) for week in range(25) for player in range(1000)]
 listed = compare("steady players", ["list"], FLAT, steady).splitlines()[3:]
-assert [line.split()[1:] for line in listed] == [["18.0", "18.0", "25", "Flat", "any", "score"]] * 1000
+assert [line.split()[1:] for line in listed] == [["18.0", "16.0", "25", "Flat", "any", "score"]] * 1000

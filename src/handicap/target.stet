@@ -46,15 +46,25 @@ pub fn on_course(history: History, course: Course) -> Target {
 
   // Each score goes through the replay's own step, so the target allows for the result that drops
   // out, a waiting partial round, a cut and the brakes.
-  for score in course.holes()..=hole_caps(course, history.handicap(), history.formula).sum() {
-    invariant every lower in best..score { career.is_kept(today, course, lower) }
-
-    if not keeps(history, course, score) {
-      return if score == course.holes() { :out_of_reach } else { :at_most(score - 1) }
-    }
+  var kept = course.holes(), lost = hole_caps(course, history.handicap(), history.formula).sum()
+  if not keeps(history, course, kept) { return :out_of_reach }
+  if keeps(history, course, lost) {
+    proof lower_scores_keep_it(career, today, course, lost)
+    return :any_score
   }
 
-  :any_score
+  // A better score never gives a higher handicap, so the target is between the two. No try is more
+  // than twice a score that keeps it, so a high hole cap doesn't make the search longer.
+  while lost - kept > 1 {
+    invariant best <= kept < lost <= worst
+    invariant career.is_kept(today, course, kept) and not career.is_kept(today, course, lost)
+
+    score = min((kept + lost) / 2, 2 * kept)
+    if keeps(history, course, score) { kept = score } else { lost = score }
+  }
+
+  proof lower_scores_keep_it(career, today, course, kept)
+  :at_most(kept)
 }
 
 // A player is given a target from a replay of `cards`. They play all of a course's holes that day,

@@ -10,6 +10,14 @@ spec fn are_no_higher(a: [Int], b: [Int]) -> Bool {
   a.size == b.size and every i in 0..a.size { a[i] <= b[i] }
 }
 
+proof fn lower_scores_keep_it(career: Career, day: Int, course: Course, kept: Int) {
+  require career.is_kept(day, course, kept)
+
+  claim every score in course.pars.size..=kept { career.is_kept(day, course, score) } by {
+    lower_is_no_worse(career, day, course, score, kept)
+  }
+}
+
 proof fn lower_is_no_worse(career: Career, day: Int, course: Course, low: Int, high: Int) {
   spec better = whole_round(course, low, career.adjustment(course, day), career.formula)
   spec worse = whole_round(course, high, career.adjustment(course, day), career.formula)
