@@ -1,10 +1,7 @@
 # Notes
 
 ## Open questions about the spec
-- **Should a target be a promise, when the day's conditions are entered after play?** A target allows
-  for an entry that's already in the club's file, so rule 7 holds for any one file. But it can't foresee
-  one. If -1 is entered that evening, a player who just made the morning's target can still go up, and
-  with +1 to +3, one who just missed it may not. For now the adjustment counts, as it does for any card.
+None.
 
 ## Rules that must always hold
 1. Unless the committee has set it, my handicap is never more than the cap above my recent low. That's
@@ -17,7 +14,8 @@
 5. My handicap comes from my best recent results, and no round of mine is lost or counted twice.
 6. While an override is in force, I hold exactly the handicap that the committee set.
 7. If my only round that day makes the score that I was told I need, my handicap doesn't rise. One
-   stroke more, and it does. That's so whatever the hole cap.
+   stroke more, and it does. That's so whatever the hole cap, for the conditions that are in the club's
+   file. It's no promise about an entry that's made later.
 8. Every card in the file is counted under the right golfer, or the file is refused.
 9. In a competition, I'm never placed below someone whom I beat, on total or countback, whoever handed
    in their card first.

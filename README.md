@@ -116,7 +116,8 @@ The `adjustment` is the whole strokes, from -1 to 3, by which 18 holes played ha
 that date and course gets it in step 3, so joined results, cuts and averages all follow from it. Each
 of a set of joined rounds has its own, or none. It doesn't alter that day's playing handicaps, hole
 caps or adjusted scores, or the strokes and scores of that day's competition rounds. "To keep it"
-allows for an entry for the report's own day, but can't foresee one that's made later.
+allows for an entry for the report's own day, but promises nothing about one that's made later, which
+counts like any other.
 
 If a round in a table of `show` or `history` has an adjustment, that table has a column for it:
 
