@@ -5,7 +5,7 @@ import ./card { Card, Score }
 import ./club { Club }
 import ./committee { Override, Overrides }
 import ./competition { Competition }
-import ./course { Course }
+import ./course { Course, Par }
 import ./formula { Formula, Pick }
 import ./model { modeled }
 import ./samples { cup, date, flat, override_of }
@@ -57,11 +57,14 @@ fn meeting_from(seed: u32) -> Meeting {
 fn some_course(edit rng: Rng, name: Str, holes: Size) -> Course {
   var stroke_indexes = flat().stroke_indexes
   rng.shuffle(edit stroke_indexes)
+  pars: List<Par> =
+    List.filled_by(holes, _ => if rng.below(6) == 0 { 3 + 2 * rng.below(2) } else { 4 })
   Course {
     name,
-    rating: Tenths.units(40 * holes - 10 + rng.below(20)),
+    // This is within two strokes of par, which is as far as the shortest course's can be.
+    rating: Tenths.units(10 * pars.sum() - 20 + rng.below(41)),
     slope: 100 + rng.below(40),
-    pars: List.filled_by(holes, _ => if rng.below(6) == 0 { 3 + 2 * rng.below(2) } else { 4 }),
+    pars,
     stroke_indexes: stroke_indexes[..holes],
   }
 }
