@@ -39,7 +39,7 @@ for each hole, separated by spaces: the strokes taken, `x` for picked up, or `-`
 A row is one line, so **a cell can't span lines**, even if it's quoted or in an extra column. A line
 break in a cell refuses the file, and so does a bare `"` as a ditto mark, which CSV writes `""""`.
 Below the header, a row whose cells are all empty or white space is skipped, but counts as a line.
-An optional column, `competition`, enters a card in one.
+An optional column, `competition`, enters a card in one, and any other columns are ignored.
 
 **A row that repeats an earlier one exactly refuses the file,** and the message gives both lines. That
 takes every cell to be the same, extra columns included. Rows that differ in any way are two rounds,
@@ -74,6 +74,7 @@ and -1.25 becomes -1.2. The defaults are in parentheses.
 1. **Playing handicap.** Take the handicap held that morning × holes ÷ 18 × slope ÷ `standard_slope`
    (113), add the rating less par, and round to whole strokes. They're dealt out by stroke index.
 2. **Adjusted score.** No hole counts for more than its par, its strokes and `hole_cap` (2).
+   That's its cap, which is at least 1, and a hole that was picked up counts as its cap.
 3. **Differential.** This is (adjusted score - rating) × `standard_slope` ÷ slope, rounded. For some of
    a course's holes, the rating is their par plus their even share of the rating less par. The
    day's adjustment × holes played ÷ 18 is added to the rating before anything is rounded.
@@ -130,8 +131,8 @@ none. The club is refused for an unknown course, any other adjustment, a missing
 two entries for one course on one date, even if they agree.
 
 ## Competitions
-`results` prints a competition's sheet. It counts every card that's been entered, including today's,
-so it refuses `--on`. This is the one for [example/cup-club.json](example/cup-club.json) and
+`results` prints a competition's sheet. It counts every card that's been entered, even one that's
+dated today or later, so it refuses `--on`. This is the one for [example/cup-club.json](example/cup-club.json) and
 [example/cup-scores.csv](example/cup-scores.csv):
 
     May Medal: medal on 2026-05-09
