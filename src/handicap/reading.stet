@@ -5,12 +5,13 @@ import system
 import time { Date }
 import unicode
 import ./card { Score, Strokes }
-import ./club { Club, is_blank_name }
+import ./club { Club }
 import ./committee { Override }
 import ./competition { Competition }
 import ./conditions { Adjustment }
 import ./course { Course }
 import ./formula { Formula, Handicap }
+import ./names { is_blank_name }
 
 // Says what's wrong with the text, and where.
 pub data Invalid { message: Text }

@@ -1,10 +1,11 @@
-// Courses and cards that the library's tests share.
+// Courses, cards and a club that the library's tests share.
 import time { Date }
 import ./card { Card, Score, Strokes }
+import ./club { Club }
 import ./committee { Override }
 import ./competition { Competition }
 import ./course { Course }
-import ./formula { Handicap }
+import ./formula { Formula, Handicap }
 
 // Par 72, rated 72.0 at the standard slope, so a round's differential is its score less 72.
 pub fn flat() -> Course {
@@ -67,4 +68,12 @@ pub fn override_of(first: Int, last: Int?, handicap: Handicap) -> Override {
 // Makes a medal on the flat course, with a round on each of these days.
 pub fn cup(days: [Int]) -> Competition {
   Competition { name: "Cup", format: :medal, dates: days.map(date), courses: ["Flat"] }
+}
+
+// Makes a club with the usual formula, Flat and Meadow, and no players yet.
+pub fn sample_club() -> Club {
+  var club = Club.new(Formula {})
+  club.add_course(flat())
+  club.add_course(meadow())
+  club
 }
