@@ -7,6 +7,7 @@ import ./competition { Competition }
 import ./competition_rules { is_placed }
 import ./conditions { Adjustment, Conditions }
 import ./course { Course }
+import ./event { Event }
 import ./formula { Formula }
 import ./history { History, career_of, replay, replay_to }
 import ./names { name_key }
@@ -15,14 +16,6 @@ import ./sheet { Entrant, Sheet }
 import ./tenths { Tenths }
 
 pub data Player { name: Text, cards: List<Card> = [], overrides: Overrides = Overrides.new() }
-
-// A competition that the club has accepted, and what's been entered in it.
-data Event {
-  competition: Competition,
-  course_keys: Set<Text>,
-  // By the player's key and the round, from 0. Each is also among that player's own cards.
-  cards: Map<(Text, Size), Card> = Map(),
-}
 
 // The maps are keyed by `name_key`, so that "ann" doesn't start a second record for "Ann".
 pub type Club {
@@ -208,8 +201,7 @@ pub fn Club.add_competition(edit self, take competition: Competition) fails Prob
   holes = competition.courses.map(name => @course(name).holes())
   if holes.any(count => count != holes[0]) { fail :mixed_holes(competition.name) }
 
-  course_keys = Set.of(competition.courses.map(name_key))
-  @events[key] = Event { competition, course_keys }
+  @events[key] = Event.new(competition)
 }
 
 // Cards can be added in any order of dates, but add one day's in the order that they were played.
@@ -274,15 +266,8 @@ pub fn Club.enter_card(
   claim if succeeds {
     (old @events).get(name_key(competition)) is some(before)
       and @events.get(name_key(competition)) is some(after)
-      and after.competition == before.competition
       and before.course_keys.has(name_key(course_name))
-      and any round in 0..before.competition.dates.size {
-        before.is_first_free(round, name_key(player), date) and every slot: (Text, Size) {
-          is_filled = slot.0 == name_key(player) and slot.1 == round
-          after.cards.get(slot)
-            == if is_filled { @cards_of(name_key(player)).last() } else { before.cards.get(slot) }
-        }
-      }
+      and after.has_filled(before, name_key(player), date, @cards_of(name_key(player)).last())
   }
 
   claim every other: Text {
@@ -290,34 +275,19 @@ pub fn Club.enter_card(
   }
 
   key = @admitted_key(player)
-  round = @event(competition).next_round(player, date, course_name)
+  event = @event(competition)
+  round = event.next_round(key, date, key_of(course_name)) catch event.Refusal(refusal) {
+    name = event.competition.name
+    fail match refusal {
+      :wrong_course => Problem.wrong_course(name, course_name)
+      :wrong_date => Problem.wrong_date(name, date)
+      :no_free_round => Problem.too_many_cards(name, unicode.trim(player), date)
+    }
+  }
+
   @add_card(player, date, course_name, scores)
   added = @players[key].cards.last() else panic("the card has just been added")
-  @events[name_key(competition)].cards[(key, round)] = added
-}
-
-// Says that this is the first round on that date for which the player has no card.
-spec fn Event.is_first_free(self, round: Size, key: Text, date: Date) -> Bool {
-  @competition.dates.get(round) == date
-    and not @cards.has((key, round))
-    and every earlier in 0..round {
-      @competition.dates[earlier] != date or @cards.has((key, earlier))
-    }
-}
-
-fn Event.next_round(self, player: Str, date: Date, course_name: Str) -> Size fails Problem {
-  claim if succeeds {
-    @is_first_free(result, name_key(player), date) and @course_keys.has(name_key(course_name))
-  }
-
-  (name, dates, key) = (@competition.name, @competition.dates, name_key(player))
-  if not @course_keys.has(key_of(course_name)) { fail :wrong_course(name, course_name) }
-  if not dates.has(date) { fail :wrong_date(name, date) }
-  for round, played_on in dates {
-    if played_on == date and not @cards.has((key, round)) { return round }
-  }
-
-  fail :too_many_cards(name, unicode.trim(player), date)
+  @events[name_key(competition)].fill(key, round, added)
 }
 
 pub fn Club.add_override(edit self, player: Str, added: Override) fails Problem {
@@ -363,7 +333,7 @@ fn Club.course(self, name: Str) -> Frozen<Course> fails Problem {
   @courses.get(key_of(name)) else fail :unknown_course(name)
 }
 
-fn Club.event(self, name: Str) -> read Event fails Problem {
+internal fn Club.event(self, name: Str) -> read Event fails Problem {
   @events.get(key_of(name)) else fail :unknown_competition(unicode.trim(name))
 }
 
@@ -429,12 +399,6 @@ pub fn Club.results(self, competition: Str) -> Sheet fails Problem {
   }
 
   sheet
-}
-
-spec fn Event.has_played_every_hole(self, key: Text, rounds: Size) -> Bool {
-  every round in 0..rounds {
-    @cards.get((key, round)) is some(card) and not card.scores.has(:not_played)
-  }
 }
 
 proof fn placed_played_every_hole(
