@@ -4,18 +4,18 @@ import unicode
 import ./card { Card, Score }
 import ./committee { Override, Overrides }
 import ./competition { Competition }
-import ./competition_rules { is_placed }
 import ./conditions { Adjustment, Conditions }
 import ./course { Course }
 import ./event { Event }
 import ./formula { Formula }
-import ./history { History, career_of, replay, replay_to }
+import ./history { History, replay }
 import ./names { name_key }
+import ./player
 import ./rules
-import ./sheet { Entrant, Sheet }
+import ./sheet { Sheet, placed_played_every_hole }
 import ./tenths { Tenths }
 
-pub data Player { name: Text, cards: List<Card> = [], overrides: Overrides = Overrides.new() }
+pub type Player = player.Player
 
 // The maps are keyed by `name_key`, so that "ann" doesn't start a second record for "Ann".
 pub type Club {
@@ -371,7 +371,7 @@ pub fn Club.history(self, name: Str, morning: Date) -> History fails Problem {
 // Returns a competition's result sheet, from all the cards that have been entered in it.
 pub fn Club.results(self, competition: Str) -> Sheet fails Problem {
   claim if name_key(competition) != "" and @events.get(name_key(competition)) is some(event) {
-    succeeds and @is_sheet_of(result, event)
+    succeeds and result.is_of(event, @players, @formula, @conditions)
   } else {
     fails
   }
@@ -387,98 +387,7 @@ pub fn Club.results(self, competition: Str) -> Sheet fails Problem {
   }
 
   event = @event(competition)
-  sheet = @sheet_of(event)
-  prove every line in sheet.lines {
-    every slot in event.cards.keys() {
-      if line.place is not none and @is_entrant(line.entrant, slot.0, event, sheet.rounds_so_far) {
-        event.has_played_every_hole(slot.0, sheet.rounds_so_far)
-      }
-    }
-  } by {
-    placed_played_every_hole(self, line.entrant, slot.0, event, sheet.rounds_so_far)
-  }
-
+  sheet = Sheet.of_event(event, @players, @formula, @conditions)
+  proof placed_played_every_hole(sheet, event, @players, @formula, @conditions)
   sheet
-}
-
-proof fn placed_played_every_hole(
-  club: Club,
-  entrant: Entrant,
-  key: Text,
-  event: Event,
-  rounds: Size,
-) {
-  claim if club.is_entrant(entrant, key, event, rounds) and is_placed(entrant.rounds) {
-    event.has_played_every_hole(key, rounds)
-  }
-}
-
-fn Club.sheet_of(self, event: Event) -> Sheet {
-  claim @is_sheet_of(result, event)
-
-  entered = event.cards.keys()
-  rounds_so_far = entered.map(((_, round)) => round + 1).max() else 0
-  keys = Set.of(entered.map(((key, _)) => key)).keys().sorted()
-  entrants = keys.map(key => @entrant(key, event, rounds_so_far))
-  prove every slot in entered { keys.has(slot.0) }
-  prove every key in keys {
-    any slot in entered { slot.0 == key }
-  }
-
-  prove every at in 0..keys.size { @is_entrant(entrants[at], keys[at], event, rounds_so_far) }
-  sheet = Sheet.of(event.competition, rounds_so_far, entrants)
-  prove every line in sheet.lines { entrants.has(line.entrant) }
-  prove every entrant in entrants {
-    any line in sheet.lines { line.entrant == entrant }
-  }
-
-  prove every key in keys {
-    any line in sheet.lines { @is_entrant(line.entrant, key, event, rounds_so_far) }
-  }
-
-  sheet
-}
-
-// Says that the sheet runs through the last round that has a card, and that it has a line for each
-// player who has one, and no other. `Sheet` has its own claims about their places.
-spec fn Club.is_sheet_of(self, sheet: Sheet, event: Event) -> Bool {
-  (slots, so_far) = (event.cards.keys(), sheet.rounds_so_far)
-  sheet.competition == event.competition
-    and every slot in slots { slot.1 < so_far }
-    and (so_far == 0 or any slot in slots { slot.1 == so_far - 1 })
-    and sheet.lines.size == Set.of(slots.map(slot => slot.0)).size
-    and every slot in slots {
-      any line in sheet.lines { @is_entrant(line.entrant, slot.0, event, so_far) }
-    }
-    and every line in sheet.lines {
-      any slot in slots { @is_entrant(line.entrant, slot.0, event, so_far) }
-    }
-}
-
-// Says that this is what the player's entered cards come to, by the handicaps that they held.
-spec fn Club.is_entrant(
-  self,
-  entrant: Entrant,
-  key: Text,
-  event: Event,
-  rounds_so_far: Size,
-) -> Bool {
-  player = @players.get(key) else return false
-  cards = range_list(0, rounds_so_far).map(round => event.cards.get((key, round)))
-  entrant.name == player.name
-    and entrant.follows_rules(
-      cards,
-      career_of(player.cards, player.overrides, @formula, @conditions),
-      event.competition,
-    )
-}
-
-fn Club.entrant(self, key: Text, event: Event, rounds_so_far: Size) -> Entrant {
-  claim @is_entrant(result, key, event, rounds_so_far)
-
-  player = @players[key]
-  morning_after = event.competition.dates[rounds_so_far - 1].day_number() + 1
-  history = replay_to(player.cards, player.overrides, @formula, morning_after, @conditions)
-  cards: List<Card?> = List.filled_by(rounds_so_far, round => event.cards.get((key, round)))
-  Entrant.of(player.name, cards, history, event.competition)
 }

@@ -4,7 +4,11 @@ part proofs/sheet
 import ./card { Card }
 import ./competition { Competition, Format }
 import ./competition_rules { beats, is_placed, last_holes }
-import ./history { History, agree_before, later_changes_no_handicap }
+import ./conditions { Conditions }
+import ./event { Event }
+import ./formula { Formula }
+import ./history { History, agree_before, career_of, later_changes_no_handicap, replay_to }
+import ./player { Player }
 import ./ranking { Field, Merit, Step }
 import ./rules { Career }
 import ./scoring { Played }
@@ -25,12 +29,7 @@ pub data Entrant {
 }
 
 // `cards` has their card, if any, for each round so far, and `history` runs to the morning after.
-internal fn Entrant.of(
-  name: Str,
-  cards: [Card?],
-  history: History,
-  competition: Competition,
-) -> Entrant {
+fn Entrant.of(name: Str, cards: [Card?], history: History, competition: Competition) -> Entrant {
   require 1 <= cards.size <= competition.dates.size
   proved require competition.dates[cards.size - 1].day_number() + 1 == history.today
 
@@ -180,8 +179,105 @@ spec fn is_countback(step: Step?, entrant: Entrant, all: [Entrant], format: Form
     }
 }
 
+// Makes the sheet from all the cards that have been entered. The other arguments are the club's,
+// and `players` has the same keys as the event's cards.
+internal fn Sheet.of_event(
+  event: Event,
+  players: Map<Text, Player>,
+  formula: Formula,
+  conditions: Conditions,
+) -> Sheet {
+  claim result.is_of(event, players, formula, conditions)
+
+  entered = event.cards.keys()
+  so_far = entered.map(((_, round)) => round + 1).max() else 0
+  keys = Set.of(entered.map(((key, _)) => key)).keys().sorted()
+  entrants = keys.map(key => entrant_for(key, event, so_far, players, formula, conditions))
+  prove every slot in entered { keys.has(slot.0) }
+  prove every key in keys {
+    any slot in entered { slot.0 == key }
+  }
+
+  prove every at in 0..keys.size {
+    entrants[at].is_for(keys[at], event, so_far, players, formula, conditions)
+  }
+
+  sheet = Sheet.of(event.competition, so_far, entrants)
+  prove every line in sheet.lines { entrants.has(line.entrant) }
+  prove every entrant in entrants {
+    any line in sheet.lines { line.entrant == entrant }
+  }
+
+  prove every key in keys {
+    any line in sheet.lines {
+      line.entrant.is_for(key, event, so_far, players, formula, conditions)
+    }
+  }
+
+  sheet
+}
+
+// Says that the sheet runs through the last round that has a card, and that it has a line for each
+// player who has one, and no other. The type's own claims are about their places.
+internal spec fn Sheet.is_of(
+  self,
+  event: Event,
+  players: Map<Text, Player>,
+  formula: Formula,
+  conditions: Conditions,
+) -> Bool {
+  (slots, so_far) = (event.cards.keys(), @rounds_so_far)
+  @competition == event.competition
+    and every slot in slots { slot.1 < so_far }
+    and (so_far == 0 or any slot in slots { slot.1 == so_far - 1 })
+    and @lines.size == Set.of(slots.map(slot => slot.0)).size
+    and every slot in slots {
+      any line in @lines {
+        line.entrant.is_for(slot.0, event, so_far, players, formula, conditions)
+      }
+    }
+    and every line in @lines {
+      any slot in slots {
+        line.entrant.is_for(slot.0, event, so_far, players, formula, conditions)
+      }
+    }
+}
+
+fn entrant_for(
+  key: Text,
+  event: Event,
+  rounds_so_far: Size,
+  players: Map<Text, Player>,
+  formula: Formula,
+  conditions: Conditions,
+) -> Entrant {
+  claim result.is_for(key, event, rounds_so_far, players, formula, conditions)
+
+  player = players[key]
+  morning_after = event.competition.dates[rounds_so_far - 1].day_number() + 1
+  history = replay_to(player.cards, player.overrides, formula, morning_after, conditions)
+  cards: List<Card?> = List.filled_by(rounds_so_far, round => event.cards.get((key, round)))
+  Entrant.of(player.name, cards, history, event.competition)
+}
+
+// Says that this is what the player's entered cards come to, by the handicaps that they held.
+spec fn Entrant.is_for(
+  self,
+  key: Text,
+  event: Event,
+  rounds_so_far: Size,
+  players: Map<Text, Player>,
+  formula: Formula,
+  conditions: Conditions,
+) -> Bool {
+  player = players.get(key) else return false
+  cards = range_list(0, rounds_so_far).map(round => event.cards.get((key, round)))
+  career = career_of(player.cards, player.overrides, formula, conditions)
+  @name == player.name and @follows_rules(cards, career, event.competition)
+}
+
 // Entrants who are level, or aren't placed, stay in the order given.
-internal fn Sheet.of(competition: Competition, rounds_so_far: Size, entrants: [Entrant]) -> Sheet {
+fn Sheet.of(competition: Competition, rounds_so_far: Size, entrants: [Entrant]) -> Sheet {
   proved require every each in entrants {
     is_outcome(each.outcome, each.rounds, competition.format)
       and if each.division is some(own) { 1 <= own <= competition.divisions.size + 1 }

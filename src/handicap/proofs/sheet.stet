@@ -1,4 +1,5 @@
-// Why searching the sorted merits gives the places that competition_rules.stet does.
+// Why searching the sorted merits gives the places that competition_rules.stet does, and what
+// follows for a sheet.
 part of sheet
 
 spec fn have_outcomes(all: [Entrant], format: Format) -> Bool {
@@ -179,4 +180,48 @@ pub proof fn later_changes_no_score(
 
   later_changes_no_handicap(before, after, last)
   prove every date in competition.dates { date.day_number() <= last }
+}
+
+internal proof fn placed_played_every_hole(
+  sheet: Sheet,
+  event: Event,
+  players: Map<Text, Player>,
+  formula: Formula,
+  conditions: Conditions,
+) {
+  require sheet.is_of(event, players, formula, conditions)
+
+  claim every line in sheet.lines {
+    line.place is none or any slot in event.cards.keys() {
+      players.get(slot.0)?.name == line.entrant.name
+        and event.has_played_every_hole(slot.0, sheet.rounds_so_far)
+    }
+  }
+
+  so_far = sheet.rounds_so_far
+  prove every line in sheet.lines {
+    every slot in event.cards.keys() {
+      is_theirs = line.entrant.is_for(slot.0, event, so_far, players, formula, conditions)
+      if line.place is not none and is_theirs { event.has_played_every_hole(slot.0, so_far) }
+    }
+  } by {
+    placed_entrant_played_every_hole(
+      line.entrant, slot.0, event, so_far, players, formula, conditions,
+    )
+  }
+}
+
+proof fn placed_entrant_played_every_hole(
+  entrant: Entrant,
+  key: Text,
+  event: Event,
+  rounds: Size,
+  players: Map<Text, Player>,
+  formula: Formula,
+  conditions: Conditions,
+) {
+  claim if entrant.is_for(key, event, rounds, players, formula, conditions)
+      and is_placed(entrant.rounds) {
+    event.has_played_every_hole(key, rounds)
+  }
 }
