@@ -1,4 +1,6 @@
 // The library's front door: a club, with its formula, courses, conditions, competitions and cards.
+part proofs/club
+
 import time { Date }
 import unicode
 import ./card { Card, Score }
@@ -138,16 +140,6 @@ pub fn Club.add_course(edit self, take course: Course) fails Problem {
   }
 
   @courses[key] = Frozen.of(course)
-}
-
-// Whatever ratings a club was given, on an ordinary day a bogey at every hole is never better than
-// scratch, and a birdie at every hole is never worse.
-pub proof fn bogeys_never_beat_scratch(club: Club) {
-  claim every _, course in club.courses {
-    holes = course.pars.size
-    rules.differential(course, holes, holes, 0, club.formula) >= 0
-      and rules.differential(course, holes, -holes, 0, club.formula) <= 0
-  }
 }
 
 // Says how much harder than usual a course played on one day. Add the course first. That day's
