@@ -67,7 +67,7 @@ fn complain(exit_code: u8, message: Str) -> u8 {
   io.report(exit_code, "handicap: {system.unquoted_line(message)}")
 }
 
-fn main() -> u8 {
+internal fn main() -> u8 {
   options = cli.read<Options>("handicap") catch e { return cli.report(e) }
   report = report_for(options) catch e {
     return match e {
