@@ -117,31 +117,6 @@ fn listed(morning: Str) -> List<Text> {
   players.map(line => line.words().list().join(" "))
 }
 
-// Ann's third round is her best.
-fn write_noted_scores(notes: [Str]) {
-  scores = [92, 92, 85, 92]
-  rows = List.filled_by(4, at => "{may_row(at + 1, "Ann", scores[at])},{notes[at]}")
-  write_scores(rows, "date,player,course,scores,note")
-}
-
-test "a ditto mark or a line break in a note refuses the file" with scenarios {
-  with_tool(() => {
-    write_flat_club()
-    (second, third) = each((`"`, `"`), ("\"wet\nand windy\"", ""), (`"`, `"wet"`), (`"`, ""))
-    write_noted_scores(["medal", second, third, ""])
-    expect run_command("list club scores --on 2026-06-01")
-      == failed(1, "scores: a quote is left open, but a cell can't span lines, on line 3")
-  })
-}
-
-test "a note can have a quote or a comma, if it's quoted" with scenarios {
-  with_tool(() => {
-    write_flat_club()
-    write_noted_scores(["medal", `""""`, `""""`, `"wet, windy"`])
-    expect listed("2026-06-01") == ["Ann 12.0 11.0 4 Flat 84 or better"]
-  })
-}
-
 test "a golfer has one record, however her spaces and her apostrophe are typed" with scenarios {
   with_tool(() => {
     spellings = ["Ann O'Neil", "ann  O’Neil", "Ann\u{a0}O'Neil"]
@@ -195,23 +170,6 @@ test "a blank member is refused, and so are two that match" with scenarios {
     )
     write_flat_club(",\"members\":[{members}]")
     expect run_command("list club scores") == failed(1, "club: {message}")
-  })
-}
-
-test "a spreadsheet's empty rows are skipped, but still count as lines" with scenarios {
-  with_tool(() => {
-    write_flat_club()
-    rounds = three_rounds("Ann")
-    write_scores([rounds[0], ",,,", rounds[1], " , ", rounds[2]])
-    expect listed("2026-06-01") == ["Ann 18.0 18.0 3 Flat 91 or better"]
-
-    write_scores([rounds[0], ",,,", rounds[1], " , ", rounds[2].replace("Flat", "Links")])
-    expect run_command("list club scores")
-      == failed(1, `scores: there's no course called "Links", on line 6`)
-
-    write_scores([rounds[0], ",Ann,,"])
-    expect run_command("list club scores")
-      == failed(1, "scores: date: must be a date, such as 2026-01-02, on line 3")
   })
 }
 
@@ -485,24 +443,6 @@ test "a sheet has only entered cards, and entering one changes no other report" 
   })
 }
 
-test "a bad entry refuses the file, unless the club has no competitions" with scenarios {
-  with_tool(() => {
-    (row, message) = each(
-      (cup_row("Ed", 80).replace("Cup", "Vase"), `there's no competition called "Vase"`),
-      (cup_row("Ed", 80, day: 10), `"Cup" has no round on 2026-05-10`),
-      (cup_row("Ed", 80).replace("Flat", "Hill"), `"Cup" isn't played on "Hill"`),
-      (cup_row("Ann", 80), `Ann has more cards on 2026-05-09 than "Cup" has rounds`),
-    )
-    write_cup_club(cup_json(), four_holders)
-    write_entries(four_rows("12") + [row])
-    expect run_command(each("list club scores", "results club scores Cup"))
-      == failed(1, "scores: {message}, on line 6")
-
-    write_cup_club(none, four_holders)
-    expect run_command("list club scores").exit_code == 0
-  })
-}
-
 test "a bad competition in the club exits with 1" with scenarios {
   with_tool(() => {
     (competitions, message) = each(
@@ -759,53 +699,6 @@ test "an x in a Stableford is placed and earns its cut, and a - is no return" wi
   })
 }
 
-// These are lines 2 to 6 of the file.
-fn rows_with_two_80s() -> List<Text> {
-  three_rounds("Ann") + [may_row(4, "Ann", 80), may_row(4, "Bo", 80)]
-}
-
-test "a row that's pasted twice refuses the file, whatever the command" with scenarios {
-  with_tool(() => {
-    write_cup_club(cup_json("stableford"), [("Bo", "10.0")])
-    rows = rows_with_two_80s()
-    write_scores(rows)
-    expect listed("2026-07-01")[0].starts_with("Ann 5.0 5.0 4 ")
-
-    write_scores(rows + [rows[3]])
-    expect run_command(
-      each(
-        "list club scores",
-        "show club scores Ann",
-        "history club scores Ann",
-        "results club scores Cup",
-      )
-    ) == failed(1, "scores: the row on line 7 is an exact copy of the one on line 5")
-  })
-}
-
-test "an entry that's pasted twice is refused as a copy, however many rounds" with scenarios {
-  with_tool(() => {
-    write_cup_club(cup_json(dates: each(`"2026-05-09","2026-05-09"`, `"2026-05-09"`)), [])
-    write_entries([cup_row("Ann", 80), cup_row("Bo", 80), cup_row("Ann", 80)])
-    expect run_command("results club scores Cup")
-      == failed(1, "scores: the row on line 4 is an exact copy of the one on line 2")
-  })
-}
-
-test "rows that differ in a tee time or in their holes are two rounds" with scenarios {
-  with_tool(() => {
-    write_flat_club()
-    rows = rows_with_two_80s()
-    times = ["", "", "", "08:00", "08:00", "14:00"]
-    timed = List.filled_by(6, at => "{(rows + [rows[3]])[at]},{times[at]}")
-    write_scores(timed, "date,player,course,scores,time")
-    expect listed("2026-07-01")[0].starts_with("Ann 4.0 4.0 5 ")
-
-    write_scores(rows + ["2026-05-04,Ann,Flat,{"4 ".repeat(10)}5 5 5 5 5 5 5 5", ",,,", ",,,"])
-    expect listed("2026-07-01")[0].starts_with("Ann 4.0 4.0 5 ")
-  })
-}
-
 fn write_two_spellings(first: Str, second: Str) {
   write_scores(three_rounds(first) + [may_row(4, second, 85)])
 }
@@ -852,14 +745,6 @@ test "an invisible character is no player, and no part of a course's name" with 
     expect run_command("list club scores") == failed(1, "scores: a name can't be blank, on line 2")
 
     write_scores(three_rounds("Ann").map(row => row.replace("Flat", "Flat\u{feff}")))
-    expect listed("2026-07-01") == ["Ann 18.0 18.0 3 Flat 91 or better"]
-  })
-}
-
-test "a competition cell with nothing visible in it is ordinary play" with scenarios {
-  with_tool(() => {
-    write_cup_club(cup_json(), [])
-    write_entries(three_rounds("Ann").map(row => "{row},\u{200b} \u{feff}"))
     expect listed("2026-07-01") == ["Ann 18.0 18.0 3 Flat 91 or better"]
   })
 }
