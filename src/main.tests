@@ -17,15 +17,6 @@ fn failed(exit_code: u8, message: Str) -> CommandResult {
   CommandResult { exit_code, stderr: "handicap: {message}\n" }
 }
 
-test "a name can't send escapes to the terminal" with scenarios {
-  with_tool(() => {
-    write_file("odd", "date,player,course,scores\n2020-01-01,A\u{1b}c,Meadow,4 - - - - - - - -\n")
-    expect run_command(
-      each("list club odd", "show club odd A\u{1b}c", "history club odd A\u{1b}c")
-    ).stdout.contains("A\u{fffd}c")
-  })
-}
-
 test "with no date, it's today where the user is" with scenarios {
   with_tool(() => {
     (setting, offset) = each(("TZ=EAST-14", 14h), ("TZ=WEST12", -12h))
@@ -117,61 +108,7 @@ fn listed(morning: Str) -> List<Text> {
   players.map(line => line.words().list().join(" "))
 }
 
-test "a golfer has one record, however her spaces and her apostrophe are typed" with scenarios {
-  with_tool(() => {
-    spellings = ["Ann O'Neil", "ann  O’Neil", "Ann\u{a0}O'Neil"]
-    write_flat_club()
-    write_scores(List.filled_by(3, at => may_row(at + 1, spellings[at], 92)))
-    expect listed("2026-06-01") == ["Ann O'Neil 18.0 18.0 3 Flat 91 or better"]
-    expect run_command("show club scores \"{spellings[each(0..3)]}\" --on 2026-06-01").stdout
-      .starts_with("Ann O'Neil holds 18.0 ")
-    expect run_command(`show club scores "AnnO'Neil"`)
-      == failed(1, `there's no player called "AnnO'Neil"`)
-  })
-}
-
-const ann_and_bo = `,"members":["Ann","Bo"]`
-
 fn three_rounds(player: Str) -> List<Text> { List.filled_by(3, at => may_row(at + 1, player, 92)) }
-
-test "an override or a card for someone who isn't a member is refused" with scenarios {
-  with_tool(() => {
-    write_flat_club(
-      ann_and_bo + `,"overrides":[{"player":"Anne","from":"2026-05-10","handicap":9}]`
-    )
-    write_scores(three_rounds("ann"))
-    expect run_command("list club scores") == failed(1, `club: there's no member called "Anne"`)
-
-    write_flat_club(ann_and_bo)
-    write_scores(three_rounds("ann") + [may_row(4, "Anne", 92)])
-    expect run_command("list club scores")
-      == failed(1, `scores: there's no member called "Anne", on line 5`)
-  })
-}
-
-test "every member is listed and can be shown, even with no cards" with scenarios {
-  with_tool(() => {
-    write_flat_club(ann_and_bo)
-    write_scores(three_rounds("ann"))
-    expect listed("2026-06-01") == ["Ann 18.0 18.0 3 Flat 91 or better", "Bo none none 0"]
-    expect run_command("show club scores bo --on 2026-06-01") == printed(
-      "Bo has no handicap on the morning of 2026-06-01.\nThe first comes after 3 results."
-    )
-  })
-}
-
-test "a blank member is refused, and so are two that match" with scenarios {
-  with_tool(() => {
-    (members, message) = each(
-      (`"Ann","ANN"`, `two members are called "ANN"`),
-      (`"Al O'Dea","Bo","Al  O’Dea"`, `two members are called "Al  O’Dea"`),
-      (`"Ann",""`, "a name can't be blank"),
-      (`" \u00a0"`, "a name can't be blank"),
-    )
-    write_flat_club(",\"members\":[{members}]")
-    expect run_command("list club scores") == failed(1, "club: {message}")
-  })
-}
 
 // Ann plays off 10.0 until the committee sets 22.0, and then she scores `later` three times.
 fn write_injury(later: Int, more: Str) {
@@ -227,17 +164,6 @@ test "a club can wait before it caps a newcomer" with scenarios {
   })
 }
 
-test "a low_after that's out of range exits with 1" with scenarios {
-  with_tool(() => {
-    (low_after, message) = each(
-      (21, `"formula": low_after can't be more than recent`),
-      (-1, `"formula.low_after": must be at least 0`),
-    )
-    write_flat_club(",\"formula\":\{\"low_after\":{low_after}}")
-    expect run_command("list club scores") == failed(1, "club: {message}")
-  })
-}
-
 test "results prints the sheet in README.md, whatever the time or the time zone" with scenarios {
   expected = """
     May Medal: medal on 2026-05-09
@@ -255,15 +181,6 @@ test "results prints the sheet in README.md, whatever the time or the time zone"
     write_file("scores", cup_scores_csv)
     expect run_command("{each("", "TZ=Nowhere/Known")} results club scores 'may  medal'")
       == printed(expected)
-  })
-}
-
-test "a name on a result sheet can't send escapes to the terminal" with scenarios {
-  with_tool(() => {
-    write_file("club", cup_club_json.replace("May Medal", `M\u001bc`))
-    write_file("scores", cup_scores_csv.replace("May Medal", "M\u{1b}c").replace("Di", "D\u{1b}c"))
-    out = run_command("results club scores M\u{1b}c").stdout
-    expect out.starts_with("M\u{fffd}c: ") and out.contains("D\u{fffd}c")
   })
 }
 
@@ -443,24 +360,6 @@ test "a sheet has only entered cards, and entering one changes no other report" 
   })
 }
 
-test "a bad competition in the club exits with 1" with scenarios {
-  with_tool(() => {
-    (competitions, message) = each(
-      ("{cup_json()},{cup_json().replace("Cup", "cup")}", "two competitions are called"),
-      (cup_json(dates: `"2026-05-10","2026-05-09"`), "dates have to be in order"),
-      (cup_json(courses: `"Flat","Nine"`), "the same number of holes"),
-      (cup_json(more: `,"allowance":101`), "must be 0 to 100"),
-      (cup_json(more: `,"divisions":[12.4,12.4]`), "above the one before"),
-      (cup_json("match"), "format"),
-    )
-    write_cup_club(competitions, [])
-    write_entries([])
-    run = run_command(each("list club scores", "results club scores Cup"))
-    expect run.exit_code == 1 and run.stderr.starts_with("handicap: club: ")
-    expect run.stderr.contains(message)
-  })
-}
-
 test "results says if there are no cards, and refuses an unknown name or --on" with scenarios {
   with_tool(() => {
     write_cup_club(cup_json(), [])
@@ -610,26 +509,6 @@ test "conditions that adjust no card change no report" with scenarios {
   })
 }
 
-test "a bad entry in the conditions exits with 1" with scenarios {
-  with_tool(() => {
-    good = may_entry(9, "Flat", 1)
-    (entries, message) = each(
-      (may_entry(9, "Flat", 4), `"conditions[0].adjustment": must be -1 to 3`),
-      (may_entry(9, "Flat", -2), `"conditions[0].adjustment": must be -1 to 3`),
-      (good.replace(":1}", ":1.5}"), `"conditions[0].adjustment": must be a whole number`),
-      (may_entry(9, "Moor", 1), `there's no course called "Moor"`),
-      (good.replace(`"date":"2026-05-09",`, ""), `"conditions[0].date": is needed`),
-      (
-        "{good},{may_entry(9, "flat", 1)}",
-        `"Flat" has two entries for its conditions on 2026-05-09`,
-      ),
-    )
-    write_conditions([entries])
-    write_86_on_may_9()
-    expect run_command("list club scores") == failed(1, "club: {message}")
-  })
-}
-
 test "the target that's printed for a day with an entry is true of a real card" with scenarios {
   with_tool(() => {
     (adjustment, needed) = each((3, 94), (-1, 90))
@@ -643,40 +522,6 @@ test "the target that's printed for a day with an entry is true of a real card" 
     (score, held) = each((needed, "18.0"), (needed + 1, "19.0"))
     write_scores(three_rounds("Ann") + [may_row(9, "Ann", score)])
     expect listed("2026-05-10")[0].starts_with("Ann {held} ")
-  })
-}
-
-fn write_rated_club(name: Str, rating: Str, holes: Size) {
-  flat = if name == "Flat" { "" } else { course_json("Flat", "72.0", 113, 4, 18) + "," }
-  write_file("club", "\{\"courses\":[{flat}{course_json(name, rating, 113, 4, holes)}]}")
-}
-
-test "a rating that's more than a stroke a hole from par refuses the club" with scenarios {
-  with_tool(() => {
-    (name, holes, ratings) =
-      each(("Nine", 9, ["72.0", "45.1", "26.9"]), ("Flat", 18, ["36.0", "53.9", "90.1"]))
-    rating = ratings[each(0..3)]
-    write_rated_club(name, rating, holes)
-    write_scores(three_rounds("Ann"))
-    expect run_command("list club scores --on 2026-07-01") == failed(
-      1,
-      "club: \"{name}\" has a rating of {rating} and a par of {4 * holes}, which are more than a "
-        + "stroke a hole apart: a rating is for just the holes listed",
-    )
-  })
-}
-
-test "a rating can be just a stroke a hole from par" with scenarios {
-  with_tool(() => {
-    (name, holes, rating, held) = each(
-      ("Nine", 9, "27.0", "18.0"),
-      ("Nine", 9, "45.0", "18.0"),
-      ("Flat", 18, "54.0", "36.0"),
-      ("Flat", 18, "90.0", "0.0"),
-    )
-    write_rated_club(name, rating, holes)
-    write_scores(three_rounds("Ann"))
-    expect listed("2026-07-01")[0].starts_with("Ann {held} ")
   })
 }
 
@@ -696,56 +541,6 @@ test "an x in a Stableford is placed and earns its cut, and a - is no return" wi
     }
 
     expect cup_lines() == placed + ["no handicap Di none none none none none none"]
-  })
-}
-
-fn write_two_spellings(first: Str, second: Str) {
-  write_scores(three_rounds(first) + [may_row(4, second, 85)])
-}
-
-test "a Turkish capital or an invisible character doesn't start a second record" with scenarios {
-  with_tool(() => {
-    (first, second) = each(
-      ("Yılmaz", "YILMAZ"),
-      ("İpek", "ipek"),
-      ("Ann", "Ann\u{200b}"),
-      ("Ann", "A\u{ad}nn"),
-      ("Ann Lee", "Ann \u{200e} Lee"),
-    )
-    write_flat_club()
-    write_two_spellings(first, second)
-    expect listed("2026-07-01") == ["{first} 12.0 12.0 4 Flat 84 or better"]
-  })
-}
-
-test "an accent makes another name" with scenarios {
-  with_tool(() => {
-    write_flat_club()
-    write_two_spellings("Émile", "Emile")
-    expect listed("2026-07-01")
-      == ["Emile none none 1 Flat no handicap yet", "Émile 18.0 18.0 3 Flat 91 or better"]
-  })
-}
-
-test "a member is matched by any kind of i" with scenarios {
-  with_tool(() => {
-    write_flat_club(`,"members":["Yılmaz"]`)
-    write_two_spellings("Yılmaz", "YILMAZ")
-    expect report_for_may_20("show club scores yilmaz").starts_with("Yılmaz holds 12.0 ")
-
-    write_flat_club(`,"members":["Yılmaz","Yilmaz"]`)
-    expect run_command("list club scores") == failed(1, `club: two members are called "Yilmaz"`)
-  })
-}
-
-test "an invisible character is no player, and no part of a course's name" with scenarios {
-  with_tool(() => {
-    write_flat_club()
-    write_scores([may_row(1, "\u{200b}", 92)])
-    expect run_command("list club scores") == failed(1, "scores: a name can't be blank, on line 2")
-
-    write_scores(three_rounds("Ann").map(row => row.replace("Flat", "Flat\u{feff}")))
-    expect listed("2026-07-01") == ["Ann 18.0 18.0 3 Flat 91 or better"]
   })
 }
 

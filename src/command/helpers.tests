@@ -91,6 +91,11 @@ pub fn cup_json(
   "\{\"name\":\"{name}\",\"format\":\"{format}\",\"dates\":[{dates}],\"courses\":[{courses}]{more}}"
 }
 
+// Makes an entry for a day in May 2026.
+pub fn conditions_json(day: Int, course: Str, adjustment: Int) -> Text {
+  "\{\"date\":\"2026-05-{day.zero_pad(2)}\",\"course\":\"{course}\",\"adjustment\":{adjustment}}"
+}
+
 // A row of the scores file, with each cell as it's typed.
 pub data Row {
   date: Text,
