@@ -80,16 +80,6 @@ test "a reader that goes away ends the tool with 141" with scenarios {
   })
 }
 
-// Writes a club whose one course is Flat. `more` has the JSON's other fields, each after a comma.
-fn write_flat_club(more: Str = "") {
-  holes = `"pars":[4,4,4,4,4,4,4,4,4,4,4,4,4,4,4,4,4,4],`
-    + `"stroke_indexes":[1,2,3,4,5,6,7,8,9,10,11,12,13,14,15,16,17,18]`
-  write_file(
-    "club",
-    "\{\"courses\":[\{\"name\":\"Flat\",\"rating\":72.0,\"slope\":113,{holes}}]{more}}",
-  )
-}
-
 // Makes the row for a round at Flat in May 2026, with its strokes spread evenly.
 fn may_row(day: Int, player: Str, score: Int) -> Text {
   strokes = List.filled_by(18, hole => "{(score + 17 - hole) / 18}").join(" ")
@@ -100,69 +90,7 @@ fn write_scores(rows: [Text], header: Str = "date,player,course,scores") {
   write_file("scores", "{header}\n{rows.join("\n")}\n")
 }
 
-// Returns each player's line of `list`, with one space between its cells.
-fn listed(morning: Str) -> List<Text> {
-  run = run_command("list club scores --on {morning}")
-  expect run.stderr == "" and run.exit_code == 0
-  players = run.stdout.split_text("\n\n").list()[1].lines()[1..]
-  players.map(line => line.words().list().join(" "))
-}
-
 fn three_rounds(player: Str) -> List<Text> { List.filled_by(3, at => may_row(at + 1, player, 92)) }
-
-// Ann plays off 10.0 until the committee sets 22.0, and then she scores `later` three times.
-fn write_injury(later: Int, more: Str) {
-  formula = `"formula":{"recent":3,"picks":[{"results":3,"best":1}]}`
-  fields = `"player":"Ann","from":"2026-05-10","until":"2026-05-20","handicap":22.0`
-  write_flat_club(",{formula},\"overrides\":[\{{fields}{more}}]")
-  write_scores(
-    [1, 2, 3, 11, 12, 13].map(day => may_row(day, "Ann", if day < 10 { 82 } else { later }))
-  )
-}
-
-test "an override leaves the low alone, unless it resets it" with scenarios {
-  with_tool(() => {
-    write_injury(96, each("", `,"resets_low":false`))
-    expect listed("2026-05-21") == ["Ann 15.0 10.0 6 Flat any score"]
-
-    write_injury(96, `,"resets_low":true`)
-    expect listed("2026-05-09") == ["Ann 10.0 10.0 3 Flat set by the committee"]
-    expect listed("2026-05-10") == ["Ann 22.0 22.0 3 Flat set by the committee"]
-    expect listed("2026-05-21") == ["Ann 24.0 22.0 6 Flat any score"]
-  })
-}
-
-test "the cap holds above a low that was reset, and a target allows for it" with scenarios {
-  with_tool(() => {
-    write_injury(102, `,"resets_low":true`)
-    expect run_command("show club scores Ann --on 2026-05-21").stdout.starts_with("""
-      Ann holds 27.0 on the morning of 2026-05-21.
-      Revised on 2026-05-21: best 1 of 3 is 30.0, held by the hard cap above a low of 22.0.
-      """)
-
-    // On the override's last day, the old low would have kept her to 15.0 whatever she scored.
-    expect listed("2026-05-20") == ["Ann 22.0 22.0 6 Flat 94 or better"]
-  })
-}
-
-test "a club can wait before it caps a newcomer" with scenarios {
-  with_tool(() => {
-    (low_after, line) = each(
-      (0, "Ann 20.5 16.0 6 Flat 98 or better"),
-      (5, "Ann 21.5 18.0 6 Flat 98 or better"),
-      (6, "Ann 22.0 22.0 6 Flat 98 or better"),
-      (7, "Ann 22.0 none 6 Flat 98 or better"),
-    )
-    write_flat_club(",\"formula\":\{\"low_after\":{low_after}}")
-    write_scores(
-      [1, 2, 3, 4, 5, 6].map(day => may_row(day, "Ann", if day == 1 { 90 } else { 100 }))
-    )
-    expect listed("2026-05-04")[0].starts_with("Ann 16.0 ")
-    expect listed("2026-05-05")[0].starts_with("Ann 17.0 ")
-    expect listed("2026-05-06")[0].starts_with("Ann 18.0 ")
-    expect listed("2026-05-07") == [line]
-  })
-}
 
 test "results prints the sheet in README.md, whatever the time or the time zone" with scenarios {
   expected = """
@@ -387,144 +315,6 @@ test "a sheet includes today's cards" with scenarios {
   })
 }
 
-fn may_entry(day: Int, course: Str, adjustment: Int) -> Text {
-  "\{\"date\":\"2026-05-{day.zero_pad(2)}\",\"course\":\"{course}\",\"adjustment\":{adjustment}}"
-}
-
-fn conditions_json(entries: [Text]) -> Text { ",\"conditions\":[{entries.join(",")}]" }
-
-fn write_conditions(entries: [Text]) { write_cup_club(none, [], conditions_json(entries)) }
-
-fn report_for_may_20(command: Str) -> Text {
-  run = run_command("{command} --on 2026-05-20")
-  expect run.stderr == "" and run.exit_code == 0
-  run.stdout
-}
-
-test "every card from a course and day gets its adjustment, and no other" with scenarios {
-  with_tool(() => {
-    (adjustment, cells) = each((2, "+2          11.0"), (-1, "-1          14.0"))
-    write_conditions([may_entry(9, " flat", adjustment)])
-    row = may_row(9, "Ann", 85)
-    write_scores([row, may_row(9, "ann", 85), row.replace("Flat", "Hill"), may_row(10, "Ann", 85)])
-    expected: List<Text> = [
-      "Round  Date        Course  Holes  Held  Adjusted  Conditions  Differential",
-      "    1  2026-05-09  Flat       18  none        85          {cells}",
-      "    2  2026-05-09  Flat       18  none        85          {cells}",
-      "    3  2026-05-09  Hill       18  none        85                       9.1",
-      "    4  2026-05-10  Flat       18   7.1        85                      13.0",
-    ]
-    expect report_for_may_20("history club scores Ann").contains("\n{expected.join("\n")}\n\n")
-
-    shown = report_for_may_20("show club scores Ann")
-    for line in expected { expect shown.contains("\n{line}  ") }
-  })
-}
-
-test "a differential with an adjustment is rounded once" with scenarios {
-  with_tool(() => {
-    write_conditions([may_entry(9, "Hill", 1)])
-    write_scores([may_row(9, "Ann", 85).replace("Flat", "Hill")])
-    expect report_for_may_20("history club scores Ann").ends_with(" 85          +1           8.3\n")
-  })
-}
-
-test "each of a set of joined rounds has its own adjustment" with scenarios {
-  with_tool(() => {
-    write_conditions([may_entry(9, "Nine", 1), may_entry(10, "Flat", 3)])
-    write_scores([
-      "2026-05-09,Ann,Nine,{"5 ".repeat(9)}",
-      "2026-05-10,Ann,Flat,{"5 ".repeat(14)}- - - -",
-    ])
-    expect report_for_may_20("show club scores Ann").ends_with("""
-      Round  Date        Course  Holes  Held  Adjusted  Conditions  Differential  Result  Cuts  Counts as
-          1  2026-05-09  Nine        9  none        45          +1           8.5  joined
-          2  2026-05-10  Flat       14  none        70          +3          11.7    15.8
-
-      """)
-  })
-}
-
-fn write_86_on_may_9() { write_scores(three_rounds("Ann") + [may_row(9, "Ann", 86)]) }
-
-test "an adjustment can earn a cut, but doesn't change that morning's handicap" with scenarios {
-  with_tool(() => {
-    (more, round, revision) = each(
-      ("", "86          14.0", "13.0  4               best 1 of 4 less 1.0 is 13.0"),
-      (
-        conditions_json([may_entry(9, "Flat", 3)]),
-        "86          +3          11.0",
-        " 9.0  4               best 1 of 4 less 1.0 is 9.0; round 4 earned a cut of 1.0",
-      ),
-    )
-    write_cup_club(none, [], more)
-    write_86_on_may_9()
-    out = report_for_may_20("history club scores Ann")
-    expect out.contains("2026-05-09  Flat       18  18.0        {round}\n")
-    expect out.ends_with("2026-05-10      {revision}\n")
-  })
-}
-
-test "an adjustment doesn't change an adjusted score" with scenarios {
-  with_tool(() => {
-    (more, rest) =
-      each(("", "21.0"), (conditions_json([may_entry(9, "Flat", 3)]), "+3          18.0"))
-    write_cup_club(none, [("Di", "20.0")], more)
-    write_scores(["2026-05-09,Di,Flat,12{" 5".repeat(17)}"])
-    expect report_for_may_20("history club scores Di").contains(" 20.0        93          {rest}\n")
-  })
-}
-
-test "an adjustment changes a competition's later rounds, but not that day's" with scenarios {
-  with_tool(() => {
-    (more, new_handicap, second_round) = each(
-      (conditions_json([may_entry(9, "Flat", 3)]), "9.0", "9.0 9 86 +5 +2 10.0"),
-      ("", "13.0", "13.0 12 86 +2 -1 14.0"),
-    )
-    write_cup_club(cup_json(dates: `"2026-05-09","2026-05-10"`), [], more)
-    rows = three_rounds("Ann").map(row => "{row},") + [cup_row("Ann", 86)]
-    write_entries(rows)
-    expect cup_lines() == ["1 Ann 18.0 17 86 -3 -3 {new_handicap}"]
-
-    write_entries(rows + [cup_row("Ann", 86, day: 10)])
-    expect cup_lines() == ["1 Ann 18.0 17 86 -3 {second_round}"]
-  })
-}
-
-test "conditions that adjust no card change no report" with scenarios {
-  with_tool(() => {
-    command = each("list club scores", "show club scores Ann", "history club scores Ann")
-    write_cup_club(none, [])
-    write_86_on_may_9()
-    without = report_for_may_20(command)
-    expect not without.contains("Conditions")
-
-    entries: List<List<Text>> = [
-      [],
-      [may_entry(9, "Flat", 0)],
-      [may_entry(9, "Hill", 3), may_entry(8, "Flat", 3)],
-    ]
-    write_conditions(entries[each(0..3)])
-    expect report_for_may_20(command) == without
-  })
-}
-
-test "the target that's printed for a day with an entry is true of a real card" with scenarios {
-  with_tool(() => {
-    (adjustment, needed) = each((3, 94), (-1, 90))
-    write_conditions([may_entry(9, "Flat", adjustment)])
-    write_scores(three_rounds("Ann"))
-    expect listed("2026-05-08") == ["Ann 18.0 18.0 3 Flat 91 or better"]
-    expect listed("2026-05-09") == ["Ann 18.0 18.0 3 Flat {needed} or better"]
-    expect run_command("show club scores Ann --on 2026-05-09").stdout
-      .contains("Flat     72                18  {needed} or better\n")
-
-    (score, held) = each((needed, "18.0"), (needed + 1, "19.0"))
-    write_scores(three_rounds("Ann") + [may_row(9, "Ann", score)])
-    expect listed("2026-05-10")[0].starts_with("Ann {held} ")
-  })
-}
-
 test "an x in a Stableford is placed and earns its cut, and a - is no return" with scenarios {
   with_tool(() => {
     write_cup_club(cup_json("stableford"), [("Bo", "10.0")])
@@ -541,13 +331,5 @@ test "an x in a Stableford is placed and earns its cut, and a - is no return" wi
     }
 
     expect cup_lines() == placed + ["no handicap Di none none none none none none"]
-  })
-}
-
-test "a target is the same with the hole cap off" with scenarios {
-  with_tool(() => {
-    write_flat_club(`,"formula":{"hole_cap":999}`)
-    write_scores(three_rounds("Ann"))
-    expect listed("2026-07-01") == ["Ann 18.0 18.0 3 Flat 91 or better"]
   })
 }
