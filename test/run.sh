@@ -36,5 +36,9 @@ expect_text err 'must be JSON'
 expect_exit 2 "$PROGRAM" list club.json missing
 expect_text err 'no such file or folder'
 
+# Every write to /dev/full fails, as it would on a full disk.
+expect_exit 3 sh -c '"$PROGRAM" list club.json scores.csv > /dev/full'
+expect_text err 'the output is incomplete'
+
 expect_exit 0 "$PROGRAM" --help
 expect_text out usage

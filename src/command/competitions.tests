@@ -99,6 +99,25 @@ test "an x in a Stableford is placed and earns its cut, and a - is no return" wi
   })
 }
 
+test "a - in one round of a Stableford is no return, though the other round scores" with scenarios {
+  with_tool(() => {
+    cup = cup_json("stableford", dates: `"2026-05-09","2026-05-10"`)
+    write_club(overrides: [override_json("Bo", "10.0")], competitions: [cup])
+    write_scores(
+      three_rounds("Ann") + [
+        round(9, "Ann", 92, competition: "Cup"),
+        round(10, "Ann", 92, competition: "Cup"),
+        card(9, "Bo", "{"5 ".repeat(10)}{"4 ".repeat(7)}-", competition: "Cup"),
+        round(10, "Bo", 82, competition: "Cup"),
+      ]
+    )
+    expect table_of("results club scores Cup") == [
+      "1 Ann 18.0 17 92 33 19.0 18 92 34 67 20.0",
+      "no return Bo 10.0 10 none none 10.0 10 82 36 none 10.0",
+    ]
+  })
+}
+
 test "ties go to a countback, whichever card came first" with scenarios {
   with_tool(() => {
     (format, score) = each(("medal", "+1"), ("stableford", "35"))
@@ -192,6 +211,22 @@ test "a sheet has only entered cards, and entering one changes no other report" 
     with_column = output_of("{command} --on 2026-05-10")
     write_scores([on_flat, on_nine])
     expect output_of("{command} --on 2026-05-10") == with_column
+  })
+}
+
+test "a card that's handed in late, but dated before a competition, can change its sheet"
+    with scenarios {
+  with_tool(() => {
+    write_club(overrides: [override_json("Bo", "10.0")], competitions: [cup_json()])
+    rows = three_rounds("Ann")
+      + [round(9, "Ann", 88, competition: "Cup"), round(9, "Bo", 82, competition: "Cup")]
+    write_scores(rows)
+    expect table_of("results club scores Cup")
+      == ["1 Ann 18.0 17 88 -1 -1 15.0", "2 Bo 10.0 10 82 0 0 10.0"]
+
+    write_scores(rows + [round(4, "Ann", 85)])
+    expect table_of("results club scores Cup")
+      == ["1 Bo 10.0 10 82 0 0 10.0", "2 Ann 12.0 11 88 +5 +5 13.0"]
   })
 }
 

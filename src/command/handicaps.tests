@@ -1,7 +1,8 @@
-// How overrides and the formula's settings move the handicaps and targets that are printed.
+// How overrides, the formula, ratings and dates decide the handicaps and targets that are printed.
 import server/scenarios
 import ./helpers {
-  output_of, override_json, round, table_of, three_rounds, with_tool, write_club, write_scores,
+  Row, course_json, output_of, override_json, round, table_of, three_rounds, with_tool, write_club,
+  write_scores,
 }
 
 // Ann plays off 10.0 until the committee sets 22.0, and then she scores `later` three times. `more`
@@ -64,5 +65,31 @@ test "a target is the same with the hole cap off" with scenarios {
     write_club(formula: `{"hole_cap":999}`)
     write_scores(three_rounds("Ann"))
     expect table_of("list club scores --on 2026-07-01") == ["Ann 18.0 18.0 3 Flat 91 or better"]
+  })
+}
+
+test "a new rating scores a course's old cards again, unless it has a new name" with scenarios {
+  with_tool(() => {
+    write_scores(three_rounds("Ann"))
+    write_club([course_json("Flat", "70.0")])
+    expect table_of("list club scores --on 2026-07-01") == ["Ann 20.0 20.0 3 Flat 91 or better"]
+
+    write_club([course_json("Flat", "72.0"), course_json("New Flat", "70.0")])
+    expect table_of("list club scores --on 2026-07-01") == ["Ann 18.0 18.0 3 Flat 91 or better"]
+
+    write_scores(three_rounds("Ann") + [round(4, "Ann", 92, "New Flat")])
+    expect output_of("history club scores Ann --on 2026-07-01")
+      .contains("2026-05-04  New Flat     18  18.0        92          22.0\n")
+    expect table_of("list club scores --on 2026-07-01")[0].starts_with("Ann 19.0 ")
+  })
+}
+
+test "a card from the report's own day changes neither the handicap nor the target" with scenarios {
+  with_tool(() => {
+    write_club()
+    write_scores(three_rounds("Ann") + [Row { ..round(1, "Ann", 80), date: "2026-07-01" }])
+    expect table_of("list club scores --on 2026-07-01") == ["Ann 18.0 18.0 3 Flat 91 or better"]
+    expect output_of("list club scores --on 2026-07-01")
+      .ends_with("\nNot counted yet: 1 card dated 2026-07-01 or later.\n")
   })
 }

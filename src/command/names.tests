@@ -1,4 +1,4 @@
-// Which spellings are one player or course, and who is a member.
+// Which spellings are one player or course, how they're listed, and who is a member.
 import server/scenarios { run_command, write_file }
 import ./helpers {
   example_cup_club, example_cup_scores, failed, output_of, override_json, round, table_of,
@@ -44,6 +44,33 @@ test "an accent makes another name" with scenarios {
     write_two_spellings("Émile", "Emile")
     expect table_of("list club scores --on 2026-07-01")
       == ["Emile none none 1 Flat no handicap yet", "Émile 18.0 18.0 3 Flat 91 or better"]
+  })
+}
+
+test "ß matches ss" with scenarios {
+  with_tool(() => {
+    write_club()
+    write_two_spellings("Weiß", "Weiss")
+    expect table_of("list club scores --on 2026-07-01") == ["Weiß 12.0 12.0 4 Flat 84 or better"]
+  })
+}
+
+test "every kind of i is listed as i, and an accented letter after z" with scenarios {
+  with_tool(() => {
+    write_club()
+    (players, in_order) =
+      each(("Jo ırmak İpek Ian Hal", "Hal Ian İpek ırmak Jo"), ("Émile Zoe Eve", "Eve Zoe Émile"))
+    write_scores(players.words().map(player => round(1, player, 92)))
+    expect table_of("list club scores --on 2026-07-01")
+      == in_order.words().map(player => "{player} none none 1 Flat no handicap yet")
+  })
+}
+
+test "without members, a player is spelled as in their override, even a future one" with scenarios {
+  with_tool(() => {
+    write_club(members: each(none, "null"), overrides: [override_json("ANN", "9.0", "2026-08-01")])
+    write_scores(three_rounds("Ann"))
+    expect table_of("list club scores --on 2026-07-01") == ["ANN 18.0 18.0 3 Flat 91 or better"]
   })
 }
 

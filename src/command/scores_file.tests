@@ -1,8 +1,8 @@
 // Which rows of the scores file count, which are skipped, and which refuse it.
 import server/scenarios { run_command, write_file }
 import ./helpers {
-  Row, card, csv_lines, cup_json, failed, override_json, round, table_of, three_rounds, with_tool,
-  write_club, write_scores,
+  Row, card, csv_lines, cup_json, failed, output_of, override_json, round, table_of, three_rounds,
+  with_tool, write_club, write_scores,
 }
 
 // Ann's third round is her best.
@@ -58,6 +58,15 @@ test "a row with only a name isn't empty" with scenarios {
     write_scores([round(1, "Ann", 92), Row { date: "", player: "Ann", course: "", scores: "" }])
     expect run_command("list club scores")
       == failed(1, "scores: date: must be a date, such as 2026-01-02, on line 3")
+  })
+}
+
+test "a card with no hole played refuses the file" with scenarios {
+  with_tool(() => {
+    write_club()
+    write_scores(three_rounds("Ann") + [card(4, "Ann", "- ".repeat(18))])
+    expect run_command("list club scores --on 2026-07-01")
+      == failed(1, "scores: no hole on the card was played, on line 5")
   })
 }
 
@@ -135,5 +144,16 @@ test "a competition cell with nothing visible in it is ordinary play" with scena
     write_club(competitions: [cup_json()])
     write_scores(three_rounds("Ann").map(row => Row { ..row, competition: "\u{200b} \u{feff}" }))
     expect table_of("list club scores --on 2026-07-01") == ["Ann 18.0 18.0 3 Flat 91 or better"]
+  })
+}
+
+test "a misspelled competition heading is an extra column, so no cards are entered" with scenarios {
+  with_tool(() => {
+    write_club(competitions: [cup_json()])
+    var lines = csv_lines([round(9, "Ann", 92, competition: "Cup")])
+    lines[0] = "date,player,course,scores,competitions"
+    write_file("scores", lines.join("\n") + "\n")
+    expect output_of("results club scores Cup").ends_with("No cards have been entered.\n")
+    expect table_of("list club scores --on 2026-07-01") == ["Ann none none 1 Flat no handicap yet"]
   })
 }
