@@ -7,7 +7,7 @@ import ./committee { Overrides }
 import ./conditions { Conditions }
 import ./course { Course }
 import ./formula { Formula }
-import ./history { History, filter_keeps_a_day, replay }
+import ./history { History, agree_before, later_changes_no_handicap, replay }
 import ./rules { Career, Ledger, Scored, highest_score, whole_round }
 import ./tenths { nearest }
 import ./timeline { before_the_calendar }

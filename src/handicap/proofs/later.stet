@@ -18,14 +18,20 @@ spec fn started_by(overrides: [Override], day: Int) -> [Override] {
   overrides.filter(each => each.from.day_number() <= day)
 }
 
+// Through `last`, they have the same handicaps, and the same results and low to revise them from.
 pub proof fn later_changes_no_handicap(a: Career, b: Career, last: Int) {
   require agree_before(a, b, last)
 
   claim every day: Int {
-    if day <= last { a.held_on(day) == b.held_on(day) }
+    if day <= last {
+      a.held_on(day) == b.held_on(day) and a.ledger_on(day) == b.ledger_on(day)
+    }
   }
 
+  claim a.low_on(last) == b.low_on(last)
+
   mornings_agree(a, b, last, last)
+  lows_agree(a, b, last, last, last)
 }
 
 // An entry never changes a handicap that was held on or before its date.

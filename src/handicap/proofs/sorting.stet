@@ -31,7 +31,7 @@ proof fn runs_are_days(cards: [Card], morning: Int, played: [Card], runs: [[Card
   }
 }
 
-internal proof fn filter_keeps_a_day(cards: [Card], end: Int, day: Int) {
+proof fn filter_keeps_a_day(cards: [Card], end: Int, day: Int) {
   require day < end
 
   claim dated(cards.filter(card => card.day() < end), day) == dated(cards, day)
