@@ -454,6 +454,43 @@ test "a card that doesn't fit its competition is refused with its line" {
     == `ann has more cards on 2026-05-09 than "Cup" has rounds, on line 3`
 }
 
+// Each step mends the mistake that was reported, and so uncovers the next.
+test "of a header's mistakes, the first in the order of the columns that are needed is reported" {
+  (header, message) = each(
+    ("competition,competition", `the first line has to name a column "date"`),
+    ("competition,competition,date,date", `two columns have the same name, "date"`),
+    ("competition,competition,date", `the first line has to name a column "player"`),
+    ("competition,competition,player,date", `the first line has to name a column "course"`),
+    ("competition,competition,course,player,date", `the first line has to name a column "scores"`),
+    (
+      "competition,competition,scores,course,player,date",
+      `two columns have the same name, "competition"`,
+    ),
+  )
+  expect cards_error("{header}\n\"a quote that's left open", club_with(cup)) == message
+}
+
+// Each step mends the mistake that was reported, and so uncovers the next.
+test "of a row's mistakes, the same one is always reported, and none from a later row" {
+  (row, message) = each(
+    (`soon,,,0 y,Vase,"`, "a quote is left open, but a cell can't span lines"),
+    ("soon,,,0 y,Vase,", "a row has a different number of cells than the header"),
+    ("soon,,,0 y,Vase", "date: must be a date, such as 2026-01-02"),
+    ("2026-05-10,,,0 y,Vase", `"0" isn't a score from 1 to 999, x or -`),
+    ("2026-05-10,,,- y,Vase", `"y" isn't a score from 1 to 999, x or -`),
+    ("2026-05-10,,,- -,Vase", "a name can't be blank"),
+    ("2026-05-10,Ann,,- -,Vase", `there's no competition called "Vase"`),
+    ("2026-05-10,Ann,,- -,Cup", "a name can't be blank"),
+    ("2026-05-10,Ann, Links ,- -,Cup", `"Cup" isn't played on "Links"`),
+    ("2026-05-10,Ann,Pitch,- -,Cup", `"Cup" has no round on 2026-05-10`),
+    ("2026-05-09,Ann,Pitch,- -,Cup", `Ann has more cards on 2026-05-09 than "Cup" has rounds`),
+    ("2026-05-09,Ann, Links ,- -,", `there's no course called "Links"`),
+    ("2026-05-09,Bo,Pitch,- -,Cup", "the course has 3 holes, but the card has 2 scores"),
+    ("2026-05-09,Bo,Pitch,- - -,Cup", "no hole on the card was played"),
+  )
+  expect entry_error("{row}\n{row}\n\"a quote that's left open") == "{message}, on line 3"
+}
+
 test "a blank competition is ordinary play, and the column may be left out" {
   expect entry_error("2026-05-09,Ann,Putt,3 3 3,{empty_cells[each(0..empty_cells.size)]}")
     == "accepted"
