@@ -116,71 +116,107 @@ fn Rows.next(edit self) -> Bool {
   false
 }
 
+// The order of these steps decides which of a row's mistakes is reported.
 fn add_cards(edit club: Club, text: Str) {
-  var rows = Rows.new(text)
-  names = if rows.next() { rows.reader.row.map(name => name.trim().lower_ascii()) } else { [] }
-  date_at = find_column(names, "date")
-  player_at = find_column(names, "player")
-  course_at = find_column(names, "course")
-  scores_at = find_column(names, "scores")
-  competition_at = if club.competition_list().is_empty() {
-    none
-  } else {
-    optional_column(names, "competition")
-  }
-
-  // A row is known by its cells, joined by the line break that none of them can hold.
-  var line_of = Map<Text, Size>()
+  var rows = Rows.new(text), seen = SeenRows {}
+  header = if rows.next() { rows.reader.row } else { [] }
+  columns = Columns.find(header, has_competitions: not club.competition_list().is_empty())
   while rows.next() {
-    cells = rows.reader.row
-    if cells.all(cell => unicode.trim(cell).is_empty()) { continue }
-    if cells.size != names.size {
-      fail on_line(rows.line, "a row has a different number of cells than the header")
-    }
-
-    if line_of.put(cells.join("\n"), rows.line) is some(first) {
-      fail Invalid {
-        message: "the row on line {rows.line} is an exact copy of the one on line {first}",
-      }
-    }
-
-    date = Date.read(cells[date_at].trim())
-      else fail on_line(rows.line, "date: must be a date, such as 2026-01-02")
-    var scores = List<Score>()
-    for word in cells[scores_at].words() {
-      scores.push(
-        parse_score(word)
-          else fail on_line(rows.line, "\"{word}\" isn't a score from 1 to 999, x or -")
-      )
-    }
-
-    (player, course) = (cells[player_at], cells[course_at].trim())
-    {
-      if competition_at is some(at) and not is_blank_name(cells[at]) {
-        club.enter_card(cells[at], player, date, course, scores)
-      } else {
-        club.add_card(player, date, course, scores)
-      }
-    } catch e {
-      fail on_line(rows.line, "{e}")
-    }
+    (cells, line) = (rows.reader.row[..], rows.line)
+    if is_empty_row(cells) { continue }
+    columns.check_count(cells, line)
+    seen.add_unless_copy(cells, line)
+    row = columns.parse(cells, line)
+    add_row(edit club, row) catch e { fail on_line(line, "{e}") }
   }
 }
 
-fn find_column(names: [Text], wanted: Str) -> Size fails Invalid {
-  optional_column(names, wanted)
+fn is_empty_row(cells: [Text]) -> Bool { cells.all(cell => unicode.trim(cell).is_empty()) }
+
+// A row is known by its cells, joined by the line break that none of them can hold.
+type SeenRows { line_of: Map<Text, Size> = Map() }
+
+fn SeenRows.add_unless_copy(edit self, cells: [Text], line: Size) fails Invalid {
+  if @line_of.put(cells.join("\n"), line) is some(first) {
+    fail Invalid { message: "the row on line {line} is an exact copy of the one on line {first}" }
+  }
+}
+
+// What a row says, before the club has checked it. `competition` is none for ordinary play.
+data CardRow { date: Date, player: Str, course: Str, scores: List<Score>, competition: Str? }
+
+fn add_row(edit club: Club, take row: CardRow) {
+  CardRow { date, player, course, scores, competition } = take row
+  match competition {
+    some(name) => club.enter_card(name, player, date, course, scores)
+    none => club.add_card(player, date, course, scores)
+  }
+}
+
+// How many columns the header has, and where those that are read are.
+data Columns {
+  count: Size,
+  date: Size,
+  player: Size,
+  course: Size,
+  scores: Size,
+  competition: Size?,
+}
+
+fn Columns.find(header: [Text], has_competitions: Bool) -> Columns fails Invalid {
+  headings = header.map(heading => heading.trim().lower_ascii())
+  Columns {
+    count: headings.size,
+    date: find_column(headings, "date"),
+    player: find_column(headings, "player"),
+    course: find_column(headings, "course"),
+    scores: find_column(headings, "scores"),
+    competition: if has_competitions { optional_column(headings, "competition") } else { none },
+  }
+}
+
+fn find_column(headings: [Text], wanted: Str) -> Size fails Invalid {
+  optional_column(headings, wanted)
     else fail Invalid { message: "the first line has to name a column \"{wanted}\"" }
 }
 
-fn optional_column(names: [Text], wanted: Str) -> Size? fails Invalid {
-  if names.count(name => name == wanted) > 1 {
+fn optional_column(headings: [Text], wanted: Str) -> Size? fails Invalid {
+  if headings.count(heading => heading == wanted) > 1 {
     fail Invalid { message: "two columns have the same name, \"{wanted}\"" }
   }
 
-  names.find_where(name => name == wanted)
+  headings.find_where(heading => heading == wanted)
 }
 
-fn on_line(line: Size, message: Str) -> Invalid { Invalid { message: "{message}, on line {line}" } }
+fn Columns.check_count(self, cells: [Text], line: Size) fails Invalid {
+  if cells.size != @count {
+    fail on_line(line, "a row has a different number of cells than the header")
+  }
+}
+
+fn Columns.parse(self, cells: [Text], line: Size) -> CardRow fails Invalid {
+  CardRow {
+    date: parse_date(cells[@date], line),
+    player: cells[@player],
+    course: cells[@course].trim(),
+    scores: parse_scores(cells[@scores], line),
+    competition: if @competition is some(at) and not is_blank_name(cells[at]) {
+      cells[at]
+    } else {
+      none
+    },
+  }
+}
+
+fn parse_date(cell: Str, line: Size) -> Date fails Invalid {
+  Date.read(cell.trim()) else fail on_line(line, "date: must be a date, such as 2026-01-02")
+}
+
+fn parse_scores(cell: Str, line: Size) -> List<Score> fails Invalid {
+  cell.words().map(word => {
+    parse_score(word) else fail on_line(line, "\"{word}\" isn't a score from 1 to 999, x or -")
+  })
+}
 
 fn parse_score(word: Str) -> Score? {
   match word {
@@ -189,3 +225,5 @@ fn parse_score(word: Str) -> Score? {
     else => :strokes(try Strokes.of(try word.parse_digits(10)))
   }
 }
+
+fn on_line(line: Size, message: Str) -> Invalid { Invalid { message: "{message}, on line {line}" } }
