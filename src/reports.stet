@@ -1,7 +1,6 @@
 // Lays out what the library works out, for people to read.
 import printf { replace_control_chars }
 import time { Date }
-import unicode { Align, format_table }
 import ./handicap/average { Average }
 import ./handicap/club { Club }
 import ./handicap/history { History }
@@ -9,13 +8,19 @@ import ./handicap/record { Result }
 import ./handicap/target { Target }
 import ./handicap/tenths { Tenths }
 import ./handicap/timeline { Basis, Limits, Revision }
+import ./tables { Column, lay_out, left, or_none, right }
 
 // Lists each player's handicap, with the score that would keep it on the course they last played.
 pub fn list(club: Club, morning: Date) -> Text {
-  var rows: List<List<Text>> = [
-    ["Player", "Handicap", "Low", "Rounds", "Last course", "To keep it"],
+  columns = [
+    left("Player"),
+    right("Handicap"),
+    right("Low"),
+    right("Rounds"),
+    left("Last course"),
+    left("To keep it"),
   ]
-  var later_cards = 0
+  var rows = List<List<Text>>(), later_cards = 0
   for name in club.player_names() {
     history = club.history(name, morning)
     var row: List<Text> = [
@@ -34,7 +39,7 @@ pub fn list(club: Club, morning: Date) -> Text {
   }
 
   "Handicaps on the morning of {morning}\n\n"
-    + format_table(rows, [:left, :right, :right, :right])
+    + lay_out(columns, rows)
     + later_cards_note(later_cards, morning)
 }
 
@@ -70,15 +75,16 @@ pub fn full_history(club: Club, name: Str, morning: Date) -> Text {
     "History of {replace_control_chars(club.player(name).name)} to the morning of {morning}\n"
 
   rounds = List.filled_by(history.rounds.size, position => round_cells(history, position))
-  if not rounds.is_empty() { out.add("\n" + rounds_table([round_headings] + rounds)) }
+  if not rounds.is_empty() { out.add("\n" + lay_out(round_columns, rounds)) }
 
-  var rows: List<List<Text>> = [["From", "Handicap", "Rounds counted", "How"]]
+  columns = [left("From"), right("Handicap"), left("Rounds counted"), left("How")]
+  var rows = List<List<Text>>()
   for revision in history.timeline.revisions {
     how = basis_text(revision.basis, history.formula.percent) + new_cuts_text(revision)
     rows.push(["{revision.date()}", "{revision.handicap}", counted_rounds(revision.basis), how])
   }
 
-  if rows.size > 1 { out.add("\n" + format_table(rows, [:left, :right])) }
+  if not rows.is_empty() { out.add("\n" + lay_out(columns, rows)) }
   out + later_cards_note(later_card_count(club, name, history), morning)
 }
 
@@ -128,7 +134,8 @@ fn brake_text(limits: Limits) -> Text {
 
 // Each round has a line, and a result's figures are on the line of the round that completed it.
 fn results_section(history: History, counted: [Result]) -> Text {
-  var rows: List<List<Text>> = [round_headings + ["Result", "Cuts", "Counts as"]]
+  columns = round_columns + [right("Result"), right("Cuts"), right("Counts as")]
+  var rows = List<List<Text>>()
   for entry in history.record.recent {
     for position in entry.rounds[..entry.rounds.size - 1] {
       rows.push(round_cells(history, position) + ["joined"])
@@ -145,15 +152,20 @@ fn results_section(history: History, counted: [Result]) -> Text {
     rows.push(round_cells(history, position) + ["waiting"])
   }
 
-  if rows.size == 1 { return "" }
-  "\n" + rounds_table(rows)
+  if rows.is_empty() { return "" }
+  "\n" + lay_out(columns, rows)
 }
 
-const round_headings: List<Text> = [
-  "Round", "Date", "Course", "Holes", "Held", "Adjusted", "Conditions", "Differential",
+const round_columns: List<Column> = [
+  right("Round"),
+  left("Date"),
+  left("Course"),
+  right("Holes"),
+  right("Held"),
+  right("Adjusted"),
+  right("Conditions").optional(),
+  right("Differential"),
 ]
-
-const conditions_column = 6
 
 // Rounds are numbered from 1.
 fn round_cells(history: History, position: Size) -> List<Text> {
@@ -174,22 +186,9 @@ fn adjustment_text(adjustment: Int) -> Text {
   if adjustment == 0 { "" } else if adjustment > 0 { "+{adjustment}" } else { "{adjustment}" }
 }
 
-// The first row is the headings. Conditions is left out if it's blank in all the others.
-fn rounds_table(take rows: List<List<Text>>) -> Text {
-  if rows[1..].all(row => row[conditions_column].is_empty()) {
-    for edit row in rows { _ = row.remove(conditions_column) }
-  }
-
-  // Only the date and the course aren't figures.
-  format_table(rows, List.filled_by(rows[0].size, at => if at is 1 | 2 {
-    Align.left
-  } else {
-    Align.right
-  }))
-}
-
 fn targets_section(club: Club, history: History, held: Tenths) -> Text {
-  var rows: List<List<Text>> = [["Course", "Par", "Playing handicap", "To keep it"]]
+  columns = [left("Course"), right("Par"), right("Playing handicap"), left("To keep it")]
+  var rows = List<List<Text>>()
   for course in club.course_list() {
     playing_handicap = course.playing_handicap(held, club.formula.standard_slope)
     rows.push([
@@ -200,10 +199,8 @@ fn targets_section(club: Club, history: History, held: Tenths) -> Text {
     ])
   }
 
-  "\n" + format_table(rows, [:left, :right, :right])
+  "\n" + lay_out(columns, rows)
 }
-
-pub fn or_none<T: Shown>(figure: T?) -> Text { figure.map(value => "{value}") else "none" }
 
 fn target_text(needed: Target) -> Text {
   match needed {

@@ -1,18 +1,16 @@
 // Lays out a competition's result sheet, for people to read.
 import printf { replace_control_chars }
-import unicode { Align, format_table }
+import unicode
 import ./handicap/competition { Competition, Format }
 import ./handicap/scoring { Played }
 import ./handicap/sheet { Line, Sheet }
-import ./reports { or_none }
+import ./tables { Column, lay_out, left, or_none, right }
 
 pub fn report(sheet: Sheet) -> Text {
   if sheet.lines.is_empty() { return heading(sheet) + "No cards have been entered.\n" }
 
-  columns = columns_of(sheet)
-  var rows: List<List<Text>> = [columns.map(column => column.0)]
-  for line in sheet.lines { rows.push(line_cells(line, sheet.competition)) }
-  heading(sheet) + format_table(rows, columns.map(column => column.1))
+  rows = sheet.lines.map(line => line_cells(line, sheet.competition))
+  heading(sheet) + lay_out(columns_of(sheet), rows)
 }
 
 fn heading(sheet: Sheet) -> Text {
@@ -28,24 +26,22 @@ fn heading(sheet: Sheet) -> Text {
     + "Rounds so far: {sheet.rounds_so_far} of {competition.dates.size}.\n\n"
 }
 
-fn columns_of(sheet: Sheet) -> List<(Text, Align)> {
+fn columns_of(sheet: Sheet) -> List<Column> {
   competition = sheet.competition
   score = match competition.format {
     :medal => "Net"
     :stableford => "Points"
   }
 
-  var columns: List<(Text, Align)> = [("Place", :right), ("Player", :left)]
-  if not competition.divisions.is_empty() {
-    columns += [("Division", :right), ("Place in it", :right)]
-  }
+  var columns: List<Column> = [right("Place"), left("Player")]
+  if not competition.divisions.is_empty() { columns += [right("Division"), right("Place in it")] }
 
   for round in 1..=sheet.rounds_so_far {
     number = if competition.dates.size > 1 { " {round}" } else { "" }
-    for title in ["Held", "Strokes", "Gross", score] { columns.push(("{title}{number}", :right)) }
+    for title in ["Held", "Strokes", "Gross", score] { columns.push(right("{title}{number}")) }
   }
 
-  columns + [("Total", :right), ("Countback", :left), ("New handicap", :right)]
+  columns + [right("Total"), left("Countback"), right("New handicap")]
 }
 
 fn line_cells(line: Line, competition: Competition) -> List<Text> {
