@@ -1,4 +1,4 @@
-// A competition's conditions, as the club sets them.
+// A competition's format, dates, courses and options, as the club sets them.
 import time { Date }
 import ./competition_rules
 import ./formula { Handicap, Percent }
