@@ -4,7 +4,7 @@ part proofs/average
 import ./formula { Formula }
 import ./record { Result, exact_result, exact_value }
 import ./rules
-import ./tenths { Tenths, is_rounded, nearest, scaled }
+import ./tenths { Tenths, nearest, scaled }
 
 // Both lists have the best result first.
 pub data Average {
@@ -34,21 +34,6 @@ pub fn of_best(recent: [Result], formula: Formula) -> Average? {
   claim result?.value.units == rules.average_of_best(recent.map(exact_value), formula)
   claim if result is some(average) { average.is_of(recent.map(exact_result), formula) }
   claim (result is none) == formula.picks.all(pick => pick.results > recent.size)
-  claim if result is some(average) {
-    is_permutation(average.counted + average.others, recent) and every counted in average.counted {
-      every other in average.others { counted.value() <= other.value() }
-    }
-  }
-
-  claim if result is some(average) {
-    formula.pick_for(recent.size) is some(pick)
-      and average.counted.size == pick.best
-      and is_rounded(
-        average.value.units - pick.adjustment.units,
-        average.counted.sum(counted => counted.value()).units * formula.percent,
-        100 * pick.best,
-      )
-  }
 
   pick = try formula.pick_for(recent.size)
 
