@@ -180,28 +180,49 @@ is ignored.
   `[12.4, 20.4]`, division 1 is up to and including 12.4, division 2 up to 20.4, and division 3 the rest.
 
 ## The library
-It's in src/handicap, and uses no files or clock. Start from `Club`, which `reading` can fill from
-text. Or make one by `Club.new` or `Club.of_members`, and fill it by `add_course`, `add_card` and
+A Stet program can do all of this without the command. The library is in src/handicap, and it uses no
+files or clock. This is [example/library.stet](example/library.stet):
+
+```stet
+// Prints Ann's handicaps and target, and a competition's places, from the files beside this one.
+import time { Date }
+import /src/handicap/reading
+import /src/handicap/target
+
+const club_json: Str = embed "cup-club.json"
+const scores_csv: Str = embed "cup-scores.csv"
+
+fn main() {
+  club = reading.with_cards(reading.read_club(club_json), scores_csv)
+  history = club.history("Ann", Date { year: 2026, month: 7, day: 1 })
+  for revision in history.timeline.revisions {
+    Console.print("{revision.date()} {revision.handicap}")
+  }
+
+  Console.print("{target.on_course(history, club.course_list()[0])}")
+  for line in club.results("May Medal").lines {
+    if line.place is some(place) { Console.print("{place.overall} {line.entrant.name}") }
+  }
+}
+```
+
+`stet run example/library.stet` prints the two handicaps that Ann has held, the score that she needs,
+and the three players who were placed:
+
+```text
+2026-03-22 9.2
+2026-05-10 8.4
+at_most(80)
+1 Bo
+2 Ann
+3 Cy
+```
+
+Everything starts from a `Club`, which `reading` fills from the text of the two files. You can also
+make one by `Club.new` or `Club.of_members`, and fill it by `add_course`, `add_card` and
 `add_override`. A competition is added by `add_competition`, and its cards by `enter_card` in place
 of `add_card`. `add_conditions` takes a course's name, a date and an adjustment, before or after that
 day's cards. Only `reading` looks for copies, so a card that's added twice is two rounds.
-
-    import time { Date }
-    import /src/handicap/reading
-    import /src/handicap/target
-
-    fn report(club_json: Str, scores_csv: Str, morning: Date) {
-      club = reading.with_cards(reading.read_club(club_json), scores_csv)
-      history = club.history("Ann", morning)
-      for revision in history.timeline.revisions {
-        Console.print("{revision.date()} {revision.handicap}")
-      }
-
-      Console.print("{target.on_course(history, club.course_list()[0])}")
-      for line in club.results("May Medal").lines {
-        if line.place is some(place) { Console.print("{place.overall} {line.entrant.name}") }
-      }
-    }
 
 ## What's proved, and what's tested
 The proofs start at a `Club` and stop at the figures that it works out. Reading the files and printing
