@@ -1,75 +1,175 @@
 # Club Handicap History
 
-A library that replays golfers' rounds into handicaps under a club's own formula, and a small command
-that drives it. It shows each handicap, the rounds behind it, and the score needed to keep it. It
-also scores the club's [competitions](#competitions).
+This program works out the handicaps of a golf club's players from their scorecards.
 
-## The command
+A handicap is a number that says how many extra strokes a golfer gets, so that weak and strong players
+can compete on level terms. Someone who holds 18.0 gets about one a hole, and someone who holds 0,
+which is called scratch, gets none. It comes from the best of their recent rounds, so it moves as they
+play.
 
-    stet build -o tmp/handicap
-    tmp/handicap list    example/club.json example/scores.csv     --on 2026-07-01
-    tmp/handicap show    example/club.json example/scores.csv Bo  --on 2026-07-01
-    tmp/handicap history example/club.json example/scores.csv Ann --on 2026-07-01
-    tmp/handicap results example/cup-club.json example/cup-scores.csv "May Medal"
+You give the program two files: one describes the club, and the other has the scores. It goes through
+every round in order of date, and tells you each player's handicap, the rounds behind it, and the
+score that they need next time to keep it. It can also score the club's competitions. It stores
+nothing, so to correct a mistake, you edit the file and run it again. It's a small command on top of
+[a library](#the-library), both written in Stet.
 
-`list` has a line for each player, `history` has all of one player's rounds and handicaps, and `show`
-explains the handicap that they hold:
+## Listing a club's handicaps
+First describe your course in a JSON file. This one is
+[example/first-club.json](example/first-club.json):
 
-    Bo holds 17.8 on the morning of 2026-07-01.
-    Revised on 2026-05-31: best 2 of 5 is 17.8.
+```json
+{
+  "courses": [
+    {
+      "name": "Park", "rating": 72.0, "slope": 113,
+      "pars": [4, 4, 3, 5, 4, 4, 3, 4, 5, 4, 3, 4, 5, 4, 4, 3, 5, 4],
+      "stroke_indexes": [7, 3, 15, 11, 1, 9, 17, 5, 13, 8, 16, 2, 12, 6, 10, 18, 14, 4]
+    }
+  ]
+}
+```
 
-    Round  Date        Course  Holes  Held  Adjusted  Differential  Result  Cuts  Counts as
-        1  2026-03-14  Heath      18  none        99          24.5    24.5   1.0
-        2  2026-03-28  Heath      18  none       102          27.1    27.1   1.0
-        3  2026-04-11  Heath      18  none        98          23.6    23.6   1.0       22.6
-        4  2026-05-02  Heath      18  22.6       100          25.3    25.3   1.0
-        5  2026-05-30  Heath      18  22.6        87          13.9    13.9   1.0       12.9
+All of those numbers are on the course's scorecard. The rating is what a scratch golfer should score,
+and the slope says how much harder the course is for everyone else, with 113 as the standard. A hole's
+par is the strokes that it should take, and its stroke index ranks it from the hardest, which is 1.
 
-    Course  Par  Playing handicap  To keep it
-    Heath    72                19  any score
-    Meadow   34                 8  any score
+Then list the rounds in a CSV file, which any spreadsheet can save. Each row is one player's card, with
+the strokes that they took at each hole. This one is [example/first-scores.csv](example/first-scores.csv):
 
-These three are for the morning of `--on`, or of today, so they leave out that day's cards. "To keep
-it" is the highest adjusted score, in one round that day, that won't raise the handicap. The exit code
-is 1 for a mistake in a file or an unknown player or competition, 2 for a bad option or a file that
-can't be read, and 3 if output was lost.
+```csv
+date,player,course,scores
+2026-05-02,Ann,Park,5 5 4 6 6 5 4 5 6 5 4 6 6 5 5 4 6 5
+2026-05-09,Ann,Park,5 6 4 6 6 5 4 6 6 5 4 6 6 6 5 4 6 5
+2026-05-09,Bo,Park,6 6 5 7 6 6 4 6 7 6 5 6 7 6 5 4 7 6
+2026-05-16,Ann,Park,5 6 4 6 6 5 4 5 6 5 4 6 6 5 5 4 6 6
+```
 
-**The scores** are CSV with the columns `date`, `player`, `course` and `scores`. A card has an entry
-for each hole, separated by spaces: the strokes taken, `x` for picked up, or `-` for not played.
+In the project's top folder, build the command, and ask for the handicaps on the morning of June 1:
+
+```sh
+stet build -o tmp/handicap
+tmp/handicap list example/first-club.json example/first-scores.csv --on 2026-06-01
+```
+
+```text
+Handicaps on the morning of 2026-06-01
+
+Player  Handicap   Low  Rounds  Last course  To keep it
+Ann         18.0  18.0       3  Park         91 or better
+Bo          none  none       1  Park         no handicap yet
+```
+
+Ann's best round was a 92, which is 20 over the rating. With only three rounds, 2.0 is taken off that,
+so she holds 18.0. Low is the lowest handicap that she has held in the last year, which limits how far
+she can rise. If she scores 91 or better at Park that day, her handicap won't go up. Bo has no handicap
+yet, because that takes three rounds.
+
+As more rounds are played, add their rows and run the command again. Without `--on`, it reports on
+this morning.
+
+## Explaining a handicap
+`show` explains the handicap that one player holds. This example's club has two courses and a formula
+of its own:
+
+```sh
+tmp/handicap show example/club.json example/scores.csv Bo --on 2026-07-01
+```
+
+```text
+Bo holds 17.8 on the morning of 2026-07-01.
+Revised on 2026-05-31: best 2 of 5 is 17.8.
+
+Round  Date        Course  Holes  Held  Adjusted  Differential  Result  Cuts  Counts as
+    1  2026-03-14  Heath      18  none        99          24.5    24.5   1.0
+    2  2026-03-28  Heath      18  none       102          27.1    27.1   1.0
+    3  2026-04-11  Heath      18  none        98          23.6    23.6   1.0       22.6
+    4  2026-05-02  Heath      18  22.6       100          25.3    25.3   1.0
+    5  2026-05-30  Heath      18  22.6        87          13.9    13.9   1.0       12.9
+
+Course  Par  Playing handicap  To keep it
+Heath    72                19  any score
+Meadow   34                 8  any score
+```
+
+The adjusted score is the round's total once any disastrous hole has been capped, and the differential
+is how far that is above the rating, allowing for the slope. Bo's last round was so good that it earned
+a cut, which took 1.0 off each of his results. His handicap is the average of the two under "Counts as".
+His playing handicap is the extra strokes that he gets on each course, and "any score" means that no one
+round could put him up.
+[The seven steps](#how-a-handicap-is-worked-out) below give the details.
+
+`history` lists all of one player's rounds, and every handicap that they've held:
+
+```sh
+tmp/handicap history example/club.json example/scores.csv Ann --on 2026-07-01
+```
+
+A fourth command, `results`, prints the result sheet of a [competition](#competitions).
+
+## Limits that might surprise you
+- **Changing a course's rating scores its old cards again,** which changes past handicaps. So when a
+  course is rated again, add it under a new name, and use that name on the new cards.
+- **A card that's handed in late, but is dated before a competition, can change its sheet,** and even
+  its winner. That's because it changes the handicap that the player held on the day.
+- **A card with `-` for every hole refuses the whole file.** Leave out a player who never started.
+- **A misspelled `competition` heading is just an extra column,** so no cards are entered, and there's
+  no warning. They all count as ordinary play.
+- **Accented letters sort after z,** so Émile is listed after Zoe. **The letter ß matches ss,** so Weiß
+  and Weiss are one player.
+
+## The fine print
+### The command
+`list`, `show` and `history` report on the morning of `--on`, or of today, so they leave out that
+day's cards. "To keep it" is the highest adjusted score, in one round that day, that won't raise the
+handicap.
+
+The exit code is 1 for a mistake in a file or an unknown player or competition, 2 for a bad option or
+a file that can't be read, and 3 if the output couldn't be written.
+
+### The scores file
+The first line names the columns `date`, `player`, `course` and `scores`. An optional column,
+`competition`, enters a card in one, and any other columns are ignored. A card has an entry for each
+hole, separated by spaces. That's the strokes taken, or `x` if the player picked up without finishing
+the hole, or `-` if they didn't play it. One bad row refuses the whole file, and the message gives its
+line.
+
 A row is one line, so **a cell can't span lines**, even if it's quoted or in an extra column. A line
 break in a cell refuses the file, and so does a bare `"` as a ditto mark, which CSV writes `""""`.
 Below the header, a row whose cells are all empty or white space is skipped, but counts as a line.
-An optional column, `competition`, enters a card in one, and any other columns are ignored.
 
 **A row that repeats an earlier one exactly refuses the file,** and the message gives both lines. That
 takes every cell to be the same, extra columns included. Rows that differ in any way are two rounds,
 so a tee time in an extra column lets a true repeat in, and a copy that's been edited isn't caught.
 
-**The club** is JSON, as in [example/club.json](example/club.json):
-- `courses` each have a `name`, `rating`, `slope`, `pars` and `stroke_indexes`, for 1 to 18 holes.
+### The club's file
+[example/club.json](example/club.json) is a fuller example. Only `courses` is needed.
+- Each of the `courses` has a `name`, `rating`, `slope`, `pars` and `stroke_indexes`, for 1 to 18 holes.
   **A rating is for just the holes listed,** so it's about 36 for nine. The club is refused if a
   course's rating differs from its total par by more than one stroke for each hole, even if nobody
   has played it.
-- `members`, which may be left out, is a list of names. Each is in `list`, spelled that way, even with
-  no cards. A card or an override for anyone else is refused, so an empty list admits nobody. A blank
-  member is refused, and so are two that match. Without `members`, any new name is a new player.
-- `overrides` each have a `player`, a `handicap` and a first day, `from`. They may have a last day,
-  `until`, a `reason`, and `resets_low` (step 7), which is false by default.
-- `competitions`, which may be left out, are described [below](#competitions).
-- `conditions`, which may be left out, allow for [the day's conditions](#the-days-conditions).
+- `members` is a list of names. Each is in `list`, spelled that way, even with no cards. A card or an
+  override for anyone else is refused, so an empty list admits nobody. A blank member is refused, and so
+  are two that match. Without `members`, any new name is a new player.
+- `overrides` are handicaps that the club's committee sets by hand. Each has a `player`, a `handicap`
+  and a first day, `from`. It may have a last day, `until`, a `reason`, and `resets_low` (see step 7),
+  which is false by default.
+- `competitions` are described [below](#competitions).
+- `conditions` allow for [the day's conditions](#the-days-conditions).
 - `formula` has any of the settings below. Their defaults follow the World Handicap System, apart
   from `low_after`.
 
-**Names** of players, courses and competitions match whatever their case or the space around them,
-and ’ matches '. `I`, `i`, `İ` and `ı` are one letter. These invisible characters count as if
-they weren't there: U+00AD, U+200B to U+200F, U+202A to U+202E, U+2060 to U+2069, and U+FEFF.
+### Names
+The names of players, courses and competitions match whatever their case or the space around them,
+and ’ matches '. `I`, `i`, `İ` and `ı` are one letter, and ß is ss. These invisible characters count as
+if they weren't there: U+00AD, U+200B to U+200F, U+202A to U+202E, U+2060 to U+2069, and U+FEFF.
 **Other differences, such as an accent or another kind of hyphen, make another name,** and `members`
 is the way to catch them.
 
 ## How a handicap is worked out
 Handicaps are in whole tenths, and are negative for a player who is better than scratch. **There is
 one rounding rule: to the nearest, with a half going to the higher number.** So 12.25 becomes 12.3,
-and -1.25 becomes -1.2. The defaults are in parentheses.
+and -1.25 becomes -1.2. The names in these steps are the settings of the club's `formula`, and their
+defaults are in parentheses.
 
 1. **Playing handicap.** Take the handicap held that morning × holes ÷ 18 × slope ÷ `standard_slope`
    (113), add the rating less par, and round to whole strokes. They're dealt out by stroke index.
@@ -111,7 +211,9 @@ A club writes its own as a list in rising order, such as `[{"results": 3, "best"
 ## The day's conditions
 If a course played harder or easier than usual, the club can say so:
 
-    "conditions": [{"date": "2026-05-09", "course": "Flat", "adjustment": 2}]
+```json
+"conditions": [{"date": "2026-05-09", "course": "Flat", "adjustment": 2}]
+```
 
 The `adjustment` is the whole strokes, from -1 to 3, by which 18 holes played harder. Every card with
 that date and course gets it in step 3, so joined results, cuts and averages all follow from it. Each
@@ -122,39 +224,48 @@ counts like any other.
 
 If a round in a table of `show` or `history` has an adjustment, that table has a column for it:
 
-    Round  Date        Course  Holes  Held  Adjusted  Conditions  Differential
-        1  2026-05-09  Flat       18  none        85          +2          11.0
-        2  2026-05-10  Flat       18  none        85                      13.0
+```text
+Round  Date        Course  Holes  Held  Adjusted  Conditions  Differential
+    1  2026-05-09  Flat       18  none        85          +2          11.0
+    2  2026-05-10  Flat       18  none        85                      13.0
+```
 
 Entries can be in any order, and for days when nobody played. An adjustment of 0 counts and prints as
 none. The club is refused for an unknown course, any other adjustment, a missing or unknown field, or
 two entries for one course on one date, even if they agree.
 
 ## Competitions
-`results` prints a competition's sheet. It counts every card that's been entered, even one that's
-dated today or later, so it refuses `--on`. This is the one for [example/cup-club.json](example/cup-club.json) and
-[example/cup-scores.csv](example/cup-scores.csv):
+A competition is either a medal, which is won by the fewest strokes after handicaps, or a Stableford,
+which is won by the most points. `results` prints its sheet. It counts every card that's been entered,
+even one that's dated today or later, so it refuses `--on`. This is the sheet for
+[example/cup-club.json](example/cup-club.json) and [example/cup-scores.csv](example/cup-scores.csv):
 
-    May Medal: medal on 2026-05-09
-    Allowance: 95%. Rounds so far: 1 of 1.
+```sh
+tmp/handicap results example/cup-club.json example/cup-scores.csv "May Medal"
+```
 
-          Place  Player  Division  Place in it  Held  Strokes  Gross   Net  Total  Countback  New handicap
-              1  Bo             2            1  17.8       18     91    +1     +1  last 9             17.8
-              2  Ann            1            1   9.2        9     82    +1     +1                      8.4
-              3  Cy             2            2  30.0       29    105    +4     +4                     30.0
-    no handicap  Di          none         none  none     none     96  none   none                     none
-      no return  Ed             1         none   6.1        6   none  none   none                      6.1
+```text
+May Medal: medal on 2026-05-09
+Allowance: 95%. Rounds so far: 1 of 1.
+
+      Place  Player  Division  Place in it  Held  Strokes  Gross   Net  Total  Countback  New handicap
+          1  Bo             2            1  17.8       18     91    +1     +1  last 9             17.8
+          2  Ann            1            1   9.2        9     82    +1     +1                      8.4
+          3  Cy             2            2  30.0       29    105    +4     +4                     30.0
+no handicap  Di          none         none  none     none     96  none   none                     none
+  no return  Ed             1         none   6.1        6   none  none   none                      6.1
+```
 
 Each round so far has the four columns from Held to Net (or Points), with `-` if it was missed.
-Countback is the step by which a player beat the next place down, and the new handicap is the one
-held on the morning after the last round so far.
+Gross is the strokes taken, and Net is the score against par once the player's extra strokes are taken
+off. Countback is the tie-break by which a player beat the next place down, and the new handicap is
+the one held on the morning after the last round so far.
 
-Each of the club's `competitions` has:
-- a `name`, and a `format`, which is `medal` or `stableford`;
-- `dates`, one for each round and in order, so a 36-hole day appears twice;
-- `courses`, the names of the tees that may be played, which all have the same number of holes;
-- optionally an `allowance` (a whole percent from 0 to 100, and 95 by default), a handicap `limit`,
-  and `divisions`, a strictly rising list of handicaps.
+Each of the club's `competitions` has a `name`, and a `format`, which is `medal` or `stableford`. Its
+`dates` has one for each round, in order, so a 36-hole day appears twice. Its `courses` names the tees
+that may be played, which must all have the same number of holes. It may also have an `allowance`,
+which is a whole percent from 0 to 100 and is 95 by default, a handicap `limit`, and `divisions`, which
+is a strictly rising list of handicaps.
 
 A card is entered by naming the competition in the `competition` column, and a blank there is ordinary
 play. Either way it counts toward the handicap alike. A player's entered cards fill that date's rounds
@@ -224,10 +335,26 @@ make one by `Club.new` or `Club.of_members`, and fill it by `add_course`, `add_c
 of `add_card`. `add_conditions` takes a course's name, a date and an adjustment, before or after that
 day's cards. Only `reading` looks for copies, so a card that's added twice is two rounds.
 
-## What's proved, and what's tested
-The proofs start at a `Club` and stop at the figures that it works out. Reading the files and printing
-the reports are only tested. So is the matching of differently spelled names, which every rule about a
-player, course or competition relies on.
+## What's proved, and what's only tested
+Some of the program's rules are proved, which means that the compiler has checked them mathematically,
+for every possible club and set of cards. The rest are only tested, which means that they've been tried
+on examples.
+
+Once the two files have been read, it's proved that:
+- Every handicap is the one that the seven steps give, with each of the player's earlier cards counted
+  once.
+- Unless the committee has set it, a handicap never rises beyond the club's cap, which is usually 5.0
+  above the player's recent low.
+- A player who makes the score in "To keep it" doesn't go up, if that's their only round of the day,
+  they play every hole, and nothing else in the files changes.
+- A competition is scored by the rules above, and nobody is placed below someone whom they beat.
+
+Reading the files, matching differently spelled names and printing the reports are only tested. The
+program can't tell whether a believable score was typed in wrongly.
+
+### In detail
+The proofs start at a `Club` and stop at the figures that it works out. Every rule about a player,
+course or competition relies on the matching of names.
 
 [rules.stet](src/handicap/rules.stet) states the seven steps above, separately from the code. These are
 proved of every history that the library returns, whatever the formula, cards, overrides and conditions:
@@ -274,21 +401,23 @@ proved for every sheet that `Club.results` returns:
 - **An entered card joins the player's cards just as any other does,** and fills their first free round
   on its date. One that's refused changes nothing.
 
-These are also only tested:
-- That the two files of rules say what this page does. The code is also compared with worked examples,
-  and with separate plain models on made-up seasons and competitions.
-- The defaults, including every row of the usual picks.
-- Which brake and which cuts a revision names, and which of two equal results is shown as counting.
-- That a club accepts good cards, overrides and members, and refuses a blank or repeated member.
-- That a club without `members` keeps the formula that it was given, and that `list` has every player.
-- Which competitions and entries a club accepts or refuses, and that players who are level or aren't
+These things are also only tested:
+- The two files of rules are meant to say what this page does. To check that, the code is also compared
+  with worked examples, and with separate plain models on made-up seasons and competitions.
+- The defaults are the ones above, including every row of the usual picks.
+- A revision names the right brake and cuts, and the newer of two equal results is shown as counting.
+- A club accepts good cards, overrides and members, and refuses a blank or repeated member.
+- A club without `members` keeps the formula that it was given, and `list` has every player.
+- A club accepts and refuses the right competitions and entries, and players who are level or aren't
   placed are in name order.
-- That no row of the scores file is lost or counted twice, and that an exact copy refuses the file.
-- The command's options and exit codes, and that a high `hole_cap` doesn't slow it down.
+- No row of the scores file is lost or counted twice, and an exact copy refuses the file.
+- The command's options and exit codes are as above, and a high `hole_cap` doesn't slow it down.
+- The commands and the program on this page run, and print what's shown.
 
 Numbers are checked against their ranges as they're read. Overflow and indexes are checked at run
 time, and it isn't proved that the library always gives an answer.
 
+## Speed
 A million cards take about 3 seconds and 600 MB, whatever the `hole_cap`. A `recent` in the hundreds
 makes that several times slower. If all million are entered in one competition, its sheet takes 5 to
 12 seconds and up to 1.9 GB.

@@ -23,7 +23,7 @@ fn four_entries(dis_first_hole: Str) -> List<Row> {
   ]
 }
 
-test "results prints the sheet in README.md, whatever the time or the time zone" with scenarios {
+test "results prints the example's sheet, whatever the time or the time zone" with scenarios {
   expected = """
     May Medal: medal on 2026-05-09
     Allowance: 95%. Rounds so far: 1 of 1.
